@@ -1,0 +1,15 @@
+# Notes
+
+## Open questions
+- **Is a lease still held on its expiry date?** We say yes. It expires on an anniversary, and has lapsed from the next day. A rest period includes its last anniversary in the same way.
+- **Do events after the given day count?** We say yes, so a plot with a burial booked for next week isn't shown as lapsed. The report for a past day is therefore what's known now, and not what was known then.
+- **Which comes first, a burial or a renewal on the same day?** We take the burial first, so that the rest period doesn't swallow years that the family has just bought. This never gives an earlier date than the other order.
+- **What if a plot has burials but no lease?** We refuse the file. The likeliest cause is a mistyped plot name, which would leave the real plot looking free.
+
+## Rules that must always hold
+1. A plot is never reported as lapsed while anyone in it is within a rest period.
+2. A burial never shortens a lease, and extends it if the rest period would outlast it.
+3. A term that began on February 29 ends on February 29 whenever it ends in a leap year.
+4. Several short renewals end on the same date as one long one.
+5. The order of the file's rows doesn't change any expiry date.
+6. If any row can't be understood, no plot is reported, since that row might be a burial.
