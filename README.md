@@ -1,0 +1,3 @@
+# Grave tenure expiry calculator
+
+Works out when each cemetery plot's lease expires.
