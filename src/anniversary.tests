@@ -1,0 +1,39 @@
+import ./helpers { date }
+
+// The date that's reached by adding each of the terms in turn.
+fn after(start: Str, terms: [Years]) -> Date? {
+  var end = Anniversary.of(date(start))
+  for years in terms { end = try end.plus(years) }
+  end.date()
+}
+
+test "an ordinary date keeps its month and day" {
+  expect after("1990-06-15", [25]) == date("2015-06-15")
+  expect after("1999-12-31", [0]) == date("1999-12-31")
+  expect after("2023-02-28", [1]) == date("2024-02-28")
+}
+
+test "February 28 stands in for February 29, but only outside leap years" {
+  expect after("2000-02-29", [1]) == date("2001-02-28")
+  expect after("2000-02-29", [4]) == date("2004-02-29")
+  expect after("2000-02-29", [100]) == date("2100-02-28")
+  expect after("2000-02-29", [400]) == date("2400-02-29")
+}
+
+test "short terms come back to February 29" {
+  expect after("2000-02-29", [1, 1, 1, 1]) == date("2004-02-29")
+  expect after("2096-02-29", [4, 4]) == date("2104-02-29")
+}
+
+test "the calendar ends with the year 9999" {
+  expect after("2000-12-31", [7999]) == date("9999-12-31")
+  expect after("2000-01-01", [7999, 1]) is none
+}
+
+test "February 29 is after its stand-in" {
+  leap_day = Anniversary { year: 2001, month: 2, day: 29 }
+  stand_in = Anniversary.of(date("2001-02-28"))
+  expect leap_day.is_after(stand_in)
+  expect not stand_in.is_after(leap_day)
+  expect not leap_day.is_after(leap_day)
+}
