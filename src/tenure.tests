@@ -1,0 +1,100 @@
+import ./helpers { date }
+
+// Reads events such as "lease 2000-06-01 25", and numbers their lines from 1.
+fn history(lines: [Str]) -> History {
+  var events = List<Event>()
+  for index, line in lines {
+    [kind, day, years] = line.words().list() else panic("an event has three words")
+    events.push(Event {
+      date: date(day),
+      kind: Kind.from_name(kind) else panic("that's a kind of event"),
+      years: years.to_int() else panic("that's a number"),
+      line: index + 1,
+    })
+  }
+
+  events
+}
+
+fn outcome(lines: [Str]) -> Text {
+  found = expiry(history(lines))
+  "{found.date()} by line {found.set_by.line}"
+}
+
+test "a lease is held through its last anniversary" {
+  found = expiry(history(["lease 2000-06-01 25"]))
+  expect found.date() == date("2025-06-01")
+  expect not found.has_lapsed_by(date("2025-06-01"))
+  expect found.has_lapsed_by(date("2025-06-02"))
+}
+
+test "a renewal runs from the old expiry, whether it's early or late" {
+  day = each("2000-06-01", "2025-06-01", "2025-06-02", "2050-01-01")
+  expect outcome(["lease 2000-06-01 25", "renewal {day} 10"]) == "2035-06-01 by line 2"
+}
+
+test "a burial extends the lease only if its rest period outlasts it" {
+  expect outcome(["lease 2000-06-01 25", "burial 2005-05-31 20"]) == "2025-06-01 by line 1"
+  expect outcome(["lease 2000-06-01 25", "burial 2005-06-01 20"]) == "2025-06-01 by line 1"
+  expect outcome(["lease 2000-06-01 25", "burial 2005-06-02 20"]) == "2025-06-02 by line 2"
+}
+
+test "a later, shorter rest period leaves an earlier one in force" {
+  expect outcome(["lease 2000-06-01 10", "burial 2001-01-01 30", "burial 2010-01-01 10"])
+    == "2031-01-01 by line 2"
+}
+
+test "a burial before the lease or after its lapse still holds the plot" {
+  expect outcome(["burial 2000-05-28 30", "lease 2000-06-01 25"]) == "2030-05-28 by line 1"
+  expect outcome(["lease 1950-06-01 25", "burial 2010-03-04 20"]) == "2030-03-04 by line 2"
+}
+
+test "a renewal adds to a lease that a burial extended" {
+  expect outcome(["renewal 2029-01-01 5", "lease 2000-06-01 25", "burial 2010-03-04 20"])
+    == "2035-03-04 by line 1"
+}
+
+test "a renewal on the day of a burial is added after the rest period" {
+  expect outcome(["lease 2000-06-01 25", "renewal 2010-03-04 5", "burial 2010-03-04 20"])
+    == "2035-03-04 by line 2"
+}
+
+test "a new lease counts from its own date, and cuts nothing short" {
+  expect outcome(["lease 1950-06-01 25", "lease 1990-02-03 25"]) == "2015-02-03 by line 2"
+  expect outcome(["lease 1950-06-01 25", "burial 1970-01-01 40", "lease 1990-02-03 5"])
+    == "2010-01-01 by line 2"
+}
+
+test "renewals bring a lease or a rest period back to February 29" {
+  expect outcome(["lease 2000-02-29 25"]) == "2025-02-28 by line 1"
+  expect outcome(["lease 2000-02-29 25", "renewal 2025-02-28 1", "renewal 2026-02-28 2"])
+    == "2028-02-29 by line 3"
+  expect outcome(["lease 2000-06-01 5", "burial 2004-02-29 21", "renewal 2020-01-01 3"])
+    == "2028-02-29 by line 3"
+}
+
+test "the date of a renewal doesn't become the anniversary" {
+  expect outcome(["lease 2000-02-28 25", "renewal 2024-02-29 3"]) == "2028-02-28 by line 2"
+}
+
+test "when February 28 and 29 tie, renewals count from February 29" {
+  expect outcome(["lease 2000-02-28 25", "burial 2004-02-29 21"]) == "2025-02-28 by line 1"
+  expect outcome(["lease 2000-02-28 25", "burial 2004-02-29 21", "renewal 2020-01-01 3"])
+    == "2028-02-29 by line 3"
+  expect outcome(["lease 2000-02-29 25", "burial 2004-02-28 21", "renewal 2020-01-01 3"])
+    == "2028-02-29 by line 3"
+}
+
+test "a history that makes no sense is refused" {
+  expect outcome(["burial 2000-06-01 25"]) fails InvalidHistory { line: 1, flaw: :no_lease }
+  expect outcome(["lease 2000-06-01 25", "renewal 2000-05-31 5"]) fails InvalidHistory {
+    line: 2,
+    flaw: :renewal_too_early,
+  }
+
+  expect outcome(["lease 2000-06-01 8000"]) fails InvalidHistory { line: 1, flaw: :past_calendar }
+  expect outcome(["lease 2000-06-01 7999", "renewal 2001-01-01 1"]) fails InvalidHistory {
+    line: 2,
+    flaw: :past_calendar,
+  }
+}
