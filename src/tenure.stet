@@ -13,9 +13,9 @@ pub data Event { date: Date, kind: Kind, years: Years, line: Int }
 pub data Expiry { end: Anniversary, set_by: Event }
 
 pub table Flaw      | message: Str {
-  no_lease          | "this plot has no lease, so check how its name is spelled"
-  renewal_too_early | "this renewal is dated before the plot's first lease"
-  past_calendar     | "this would run past the year 9999"
+  no_lease          | "it has no lease, so check how its name is spelled"
+  renewal_too_early | "this renewal is dated before its first lease"
+  past_calendar     | "this event would run past the year 9999"
 }
 
 pub data InvalidHistory { line: Int, flaw: Flaw }

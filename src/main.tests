@@ -1,0 +1,90 @@
+// These tests run the real main on a simulated machine.
+import server/scenarios { CommandResult, run_command }
+
+const header = "plot,date,event,years\n"
+
+const example = """
+  plot,date,event,years,note
+  A-1,1995-06-01,lease,30,Okafor family
+  A-2,1990-03-15,lease,25,
+  A-2,2010-11-20,burial,20,Maria Rossi
+  B-7,2000-02-29,lease,25,
+  B-7,2025-01-10,renewal,1,
+  B-7,2026-04-02,renewal,2,paid late
+  """
+
+fn with_tool(scene: fn()) {
+  scenarios.run(main, autostart: false, files: [("plots.csv", example)], scene)
+}
+
+test "the README's example" with scenarios {
+  expected = """
+    Plot  Expires     Set by                          Lapsed by 2027-01-06
+    A-1   2025-06-01  lease on 1995-06-01 (line 2)    yes
+    A-2   2030-11-20  burial on 2010-11-20 (line 4)   no
+    B-7   2028-02-29  renewal on 2026-04-02 (line 7)  no
+
+    """
+  with_tool(() => {
+    expect run_command("plots.csv --on 2027-01-06") == CommandResult { stdout: expected }
+    expect run_command("- --on 2027-01-06", input: example) == CommandResult { stdout: expected }
+  })
+}
+
+test "a burial counts under another spelling, and before it takes place" with scenarios {
+  input = header + "É1,1990-01-01,lease,5\nB,1990-01-01,lease,5\ne\u{301}1 ,2030-01-01,burial,20"
+  expected = """
+    Plot  Expires     Set by                         Lapsed by 2027-01-06
+    É1    2050-01-01  burial on 2030-01-01 (line 4)  no
+    B     1995-01-01  lease on 1990-01-01 (line 3)   yes
+
+    """
+  with_tool(() => {
+    expect run_command("- --on 2027-01-06", input: input) == CommandResult { stdout: expected }
+  })
+}
+
+test "the day defaults to today, in the clerk's time zone" with scenarios {
+  (zone_rule, offset) = each(("EAST-14", 14h), ("WEST12", -12h))
+  with_tool(() => {
+    result = run_command("TZ={zone_rule} -", input: header)
+    expect result.stdout == "Plot  Expires  Set by  Lapsed by {time.date(Clock.now() + offset)}\n"
+  })
+}
+
+test "a mistake in the file stops the whole report" with scenarios {
+  lease = header + "A-1,1990-01-01,lease,5\n"
+  (rows, stderr) = each(
+    (
+      "A-1,2020-01-01,burial,",
+      "tenure: line 3: years must be a whole number from 0 to 9999, not \"\"\n",
+    ),
+    (
+      "A1,2020-01-01,burial,20\nA-1,1989-01-01,renewal,5",
+      "tenure: line 4: plot A-1: this renewal is dated before its first lease\n"
+        + "tenure: line 3: plot A1: it has no lease, so check how its name is spelled\n",
+    ),
+    (
+      "A-1,2020-01-01,burial,9999",
+      "tenure: line 3: plot A-1: this event would run past the year 9999\n",
+    ),
+  )
+  with_tool(() => {
+    expect run_command("-", input: lease + rows) == CommandResult { exit_code: 1, stderr }
+  })
+}
+
+test "a file that can't be read, or a wrong option, is explained" with scenarios {
+  with_tool(() => {
+    expect run_command("x")
+      == CommandResult { exit_code: 2, stderr: "tenure: \"x\": no such file or folder\n" }
+    expect run_command("-", input: [0xff]) == CommandResult {
+      exit_code: 1,
+      stderr: "tenure: the file isn't UTF-8 text: save it as CSV UTF-8\n",
+    }
+
+    expect run_command("plots.csv --on 2027-02-29").exit_code == 2
+    expect run_command("TZ=Nowhere/Land plots.csv").exit_code == 2
+    expect run_command("TZ=Nowhere/Land plots.csv --on 2027-01-06").exit_code == 0
+  })
+}
