@@ -1,0 +1,29 @@
+#!/bin/sh
+# Runs the built program on a very large cemetery, and on a very long history.
+set -eu
+
+awk 'BEGIN {
+  print "plot,date,event,years"
+  for (i = 1; i <= 200000; i++) print "P" i ",1992-02-29,lease,25"
+  for (i = 1; i <= 200000; i += 2) print "P" i ",2010-11-20,burial,20"
+  for (i = 1; i <= 200000; i++) print "P" i ",2016-01-01,renewal,3"
+}' > cemetery.csv
+"$PROGRAM" cemetery.csv --on 2027-01-06 > report
+test "$(grep -c ' 2020-02-29  renewal .* yes$' report)" = 100000
+test "$(grep -c ' 2033-11-20  renewal .* no$' report)" = 100000
+
+# Every yearly renewal that the calendar has room for, newest first.
+awk 'BEGIN {
+  print "plot,date,event,years"
+  for (year = 9995; year > 2000; year--) print "A," year "-02-01,renewal,1"
+  print "A,2000-02-29,lease,1"
+}' | "$PROGRAM" - > report
+grep -q '^A  *9996-02-29  renewal on 9995-02-01 (line 2)  no$' report
+
+# One bad row at the very end leaves no report at all.
+echo 'P2,2020-02-30,burial,20' >> cemetery.csv
+code=0
+"$PROGRAM" cemetery.csv > report 2> errors || code=$?
+test "$code" = 1
+test ! -s report
+grep -q 'line 500002: date must be a real day' errors
