@@ -29,21 +29,45 @@ pub fn Expiry.has_lapsed_by(self, day: Date) -> Bool { day > @date() }
 
 // The events may be in any order.
 pub fn expiry(history: History) -> Expiry {
+  claim succeeds == (is_leased(history) and fits_calendar(history))
+  claim if succeeds { keeps_every_promise(history, result.end) }
+  claim if succeeds { is_promised(history, result.end) }
+
   check_lease(history)
 
   events = history.sorted_by(event => (event.date, Int(event.kind)))
-  var current = Expiry {
-    end: events[0].counted_from(Anniversary.of(events[0].date)),
-    set_by: events[0],
+  first = events[0]
+  prove is_in_order(events)
+  prove is_leased(events)
+  prove first.kind is not :renewal
+  proof promises_ignore_order(events, history)
+  replay(events)
+}
+
+fn replay(events: History) -> Expiry {
+  proved require is_in_order(events) and events[0].kind is not :renewal
+  claim succeeds == fits_calendar(events)
+  claim if succeeds {
+    keeps_every_promise(events, result.end) and is_promised(events, result.end)
   }
 
-  for event in events[1..] { current = current.after(event) }
+  first = events[0]
+  var current = Expiry { end: first.counted_from(Anniversary.of(first.date)), set_by: first }
+  for at in 1..events.size {
+    invariant keeps_every_promise(events[..at], current.end)
+    invariant is_promised(events[..at], current.end)
+
+    proof next_event(events, at)
+    current = current.after(events[at])
+  }
 
   current
 }
 
 // A burial may come before the first lease, since leases are often signed after the funeral.
 fn check_lease(history: History) {
+  claim succeeds == is_leased(history)
+
   first_lease = history.filter(event => event.kind is :lease).min_by(lease => lease.date)
     else fail InvalidHistory { line: history[0].line, flaw: :no_lease }
 
@@ -69,4 +93,72 @@ fn Expiry.after(self, event: Event) -> Expiry {
 
 fn Event.counted_from(self, start: Anniversary) -> Anniversary {
   start.plus(@years) else fail InvalidHistory { line: @line, flaw: :past_calendar }
+}
+
+// The rules, for proofs.
+
+// Writes a day as the number YYYYMMDD, which works for February 29 in any year.
+spec fn stamp(year: Int, month: Int, day: Int) -> Int { year * 10_000 + month * 100 + day }
+
+spec fn years_renewed_since(history: [Event], day: Date) -> Int {
+  history.sum(event => if event.kind is :renewal and event.date >= day { event.years } else { 0 })
+}
+
+// A lease or a burial promises its own years, plus those of every renewal from its day on.
+spec fn promise(history: [Event], event: Event) -> Int {
+  year = event.date.year + event.years + years_renewed_since(history, event.date)
+  stamp(year, event.date.month, event.date.day)
+}
+
+spec fn keeps_every_promise(history: [Event], end: Anniversary) -> Bool {
+  every event in history {
+    event.kind is :renewal or promise(history, event) <= stamp(end.year, end.month, end.day)
+  }
+}
+
+spec fn is_promised(history: [Event], end: Anniversary) -> Bool {
+  any event in history {
+    event.kind is not :renewal and promise(history, event) == stamp(end.year, end.month, end.day)
+  }
+}
+
+spec fn fits_calendar(history: [Event]) -> Bool {
+  every event in history {
+    event.kind is :renewal or promise(history, event) <= stamp(9999, 12, 31)
+  }
+}
+
+spec fn is_leased(history: [Event]) -> Bool {
+  any lease in history {
+    lease.kind is :lease
+      and every event in history { event.kind is not :renewal or lease.date <= event.date }
+  }
+}
+
+spec fn is_in_order(events: [Event]) -> Bool {
+  every j in 0..events.size {
+    every i in 0..j {
+      (events[i].date, Int(events[i].kind)) <= (events[j].date, Int(events[j].kind))
+    }
+  }
+}
+
+proof fn promises_ignore_order(a: [Event], b: [Event]) {
+  require is_permutation(a, b)
+  claim every day: Date { years_renewed_since(a, day) == years_renewed_since(b, day) }
+}
+
+proof fn next_event(events: [Event], at: Int) {
+  require is_in_order(events), 0 <= at < events.size
+  claim if events[at].kind is :renewal {
+    every event in events[..at] {
+      promise(events[..at + 1], event) == promise(events[..at], event) + events[at].years * 10_000
+    }
+  } else {
+    years_renewed_since(events[..at + 1], events[at].date) == 0 and every event in events[..at] {
+      promise(events[..at + 1], event) == promise(events[..at], event)
+    }
+  }
+
+  claim every event in events { promise(events[..at + 1], event) <= promise(events, event) }
 }
