@@ -9,20 +9,44 @@ pub data Standing { plot: Text, expiry: Expiry, has_lapsed: Bool }
 // Plots keep the order, and the spelling, of their first rows. "a1" and "A1" are one plot, or a
 // burial under one spelling wouldn't protect the other.
 pub fn standings(entries: [Entry], day: Date) -> List<Standing> {
+  // No plot is shown as lapsed while anyone who's buried under its name is resting.
+  claim if succeeds {
+    every standing in result { respects_rest(standing, entries, day) }
+  }
+
   var found = List<Standing>(), mistakes = List<Mistake>()
   for _, rows in entries.group_by(entry => unicode.name_key(entry.plot)) {
+    invariant every earlier in found { respects_rest(earlier, entries, day) }
+
     plot = rows[0].plot
     expiry = tenure.expiry(rows.map(row => row.event)) catch e {
       mistakes.push(Mistake { line: e.line, message: "plot {plot}: {e.flaw.message}" })
       continue
     }
 
-    found.push(Standing { plot, expiry, has_lapsed: expiry.has_lapsed_by(day) })
+    standing = Standing { plot, expiry, has_lapsed: expiry.has_lapsed_by(day) }
+    prove every entry in entries {
+      if unicode.name_key(entry.plot) == unicode.name_key(plot) { rows.has(entry) }
+    }
+
+    prove every row in rows {
+      if tenure.is_resting(row.event, day) { not standing.has_lapsed }
+    }
+
+    found.push(standing)
   }
 
   if not mistakes.is_empty() { fail InvalidFile { mistakes } }
 
   found
+}
+
+spec fn respects_rest(standing: Standing, entries: [Entry], day: Date) -> Bool {
+  every entry in entries {
+    if unicode.name_key(entry.plot) == unicode.name_key(standing.plot) {
+      not (standing.has_lapsed and tenure.is_resting(entry.event, day))
+    }
+  }
 }
 
 pub fn format(plots: [Standing], day: Date) -> Text {

@@ -1,4 +1,6 @@
 // When one plot's lease expires, given its history.
+part guarantees
+
 import time { Date }
 import ./anniversary { Anniversary, Years }
 
@@ -25,13 +27,26 @@ pub type History = List<Event> where not it.is_empty()
 // The last day on which the plot is held.
 pub fn Expiry.date(self) -> Date { @end.date() }
 
-pub fn Expiry.has_lapsed_by(self, day: Date) -> Bool { day > @date() }
+pub fn Expiry.has_lapsed_by(self, day: Date) -> Bool {
+  claim result == (stamp(day.year, day.month, day.day) > stamp(@end.year, @end.month, @end.day))
+
+  day > @date()
+}
 
 // The events may be in any order.
 pub fn expiry(history: History) -> Expiry {
-  claim succeeds == (is_leased(history) and fits_calendar(history))
+  claim succeeds == is_valid(history)
   claim if succeeds { keeps_every_promise(history, result.end) }
   claim if succeeds { is_promised(history, result.end) }
+
+  // Nobody's rest is cut short.
+  claim if succeeds {
+    every event in history {
+      every day: Date {
+        if is_resting(event, day) { not result.has_lapsed_by(day) }
+      }
+    }
+  }
 
   check_lease(history)
 
@@ -79,6 +94,10 @@ fn check_lease(history: History) {
 }
 
 fn Expiry.after(self, event: Event) -> Expiry {
+  claim if succeeds {
+    result.set_by == if result.date() == @date() { @set_by } else { event }
+  }
+
   start = match event.kind {
     :lease | :burial => Anniversary.of(event.date)
     :renewal => @end  // Even if it's late.
@@ -99,6 +118,13 @@ fn Event.counted_from(self, start: Anniversary) -> Anniversary {
 
 // Writes a day as the number YYYYMMDD, which works for February 29 in any year.
 spec fn stamp(year: Int, month: Int, day: Int) -> Int { year * 10_000 + month * 100 + day }
+
+// Wind the calendar back by the rest period: the burial is still resting unless it's behind us.
+pub spec fn is_resting(burial: Event, day: Date) -> Bool {
+  burial.kind is :burial
+    and stamp(day.year - burial.years, day.month, day.day)
+      <= stamp(burial.date.year, burial.date.month, burial.date.day)
+}
 
 spec fn years_renewed_since(history: [Event], day: Date) -> Int {
   history.sum(event => if event.kind is :renewal and event.date >= day { event.years } else { 0 })
@@ -121,6 +147,8 @@ spec fn is_promised(history: [Event], end: Anniversary) -> Bool {
     event.kind is not :renewal and promise(history, event) == stamp(end.year, end.month, end.day)
   }
 }
+
+spec fn is_valid(history: [Event]) -> Bool { is_leased(history) and fits_calendar(history) }
 
 spec fn fits_calendar(history: [Event]) -> Bool {
   every event in history {

@@ -1,0 +1,69 @@
+// What a family can count on, proved for every history that `expiry` accepts.
+part of tenure
+
+// This holds wherever the burial falls among the other events, and whatever is renewed after it.
+pub proof fn burial_never_shortens(history: History, burial: Event, extended: History) {
+  require burial.kind is :burial, extended == history + [burial]
+  require is_valid(history), is_valid(extended)
+
+  claim expiry(extended).date() >= expiry(history).date()
+}
+
+pub proof fn leap_day_returns(history: History) {
+  require is_valid(history)
+  require every event in history {
+    event.kind is :renewal or (event.date.month == 2 and event.date.day == 29)
+  }
+
+  claim expiry(history).date()
+    == time.YearMonth { year: expiry(history).end.year, month: 2 }.last_day()
+}
+
+// The short renewals may be bought on any days, as long as no lease or burial comes between them.
+pub proof fn short_renewals_add_up(
+  history: History,
+  short: [Event],
+  long: Event,
+  with_short: History,
+  with_long: History,
+) {
+  require with_short == history + short, with_long == history + [long]
+  require is_valid(with_short), is_valid(with_long)
+  require long.kind is :renewal, long.years == short.sum(renewal => renewal.years)
+  require every renewal in short {
+    renewal.kind is :renewal and every event in history {
+      event.kind is :renewal or (event.date <= renewal.date) == (event.date <= long.date)
+    }
+  }
+
+  claim expiry(with_short).date() == expiry(with_long).date()
+
+  prove every event in history {
+    event.kind is :renewal or promise(with_short, event) == promise(with_long, event)
+  }
+
+  spec end = expiry(with_long).end
+  prove keeps_every_promise(with_short, end)
+  prove is_promised(with_short, end)
+  only_one_end(with_short, expiry(with_short).end, end)
+}
+
+pub proof fn order_is_ignored(a: History, b: History) {
+  require is_permutation(a, b), is_valid(a)
+
+  claim expiry(a).date() == expiry(b).date()
+
+  promises_ignore_order(a, b)
+  prove is_valid(b)
+  spec end = expiry(b).end
+  prove keeps_every_promise(a, end)
+  prove is_promised(a, end)
+  only_one_end(a, expiry(a).end, end)
+}
+
+proof fn only_one_end(history: [Event], a: Anniversary, b: Anniversary) {
+  require keeps_every_promise(history, a), is_promised(history, a)
+  require keeps_every_promise(history, b), is_promised(history, b)
+
+  claim a == b
+}
