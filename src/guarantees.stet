@@ -43,8 +43,6 @@ pub proof fn short_renewals_add_up(
   }
 
   spec end = expiry(with_long).end
-  prove keeps_every_promise(with_short, end)
-  prove is_promised(with_short, end)
   only_one_end(with_short, expiry(with_short).end, end)
 }
 
@@ -54,10 +52,7 @@ pub proof fn order_is_ignored(a: History, b: History) {
   claim expiry(a).date() == expiry(b).date()
 
   promises_ignore_order(a, b)
-  prove is_valid(b)
   spec end = expiry(b).end
-  prove keeps_every_promise(a, end)
-  prove is_promised(a, end)
   only_one_end(a, expiry(a).end, end)
 }
 

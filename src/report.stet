@@ -29,10 +29,6 @@ pub fn standings(entries: [Entry], day: Date) -> List<Standing> {
       if unicode.name_key(entry.plot) == unicode.name_key(plot) { rows.has(entry) }
     }
 
-    prove every row in rows {
-      if tenure.is_resting(row.event, day) { not standing.has_lapsed }
-    }
-
     found.push(standing)
   }
 

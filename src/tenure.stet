@@ -36,6 +36,8 @@ pub fn Expiry.has_lapsed_by(self, day: Date) -> Bool {
 // The events may be in any order.
 pub fn expiry(history: History) -> Expiry {
   claim succeeds == is_valid(history)
+
+  // The plot is held until the last promise runs out, and no longer.
   claim if succeeds { keeps_every_promise(history, result.end) }
   claim if succeeds { is_promised(history, result.end) }
 
@@ -51,10 +53,7 @@ pub fn expiry(history: History) -> Expiry {
   check_lease(history)
 
   events = history.sorted_by(event => (event.date, Int(event.kind)))
-  first = events[0]
-  prove is_in_order(events)
-  prove is_leased(events)
-  prove first.kind is not :renewal
+  prove events[0].kind is not :renewal  // No renewal comes before the first lease.
   proof promises_ignore_order(events, history)
   replay(events)
 }
@@ -119,7 +118,7 @@ fn Event.counted_from(self, start: Anniversary) -> Anniversary {
 // Writes a day as the number YYYYMMDD, which works for February 29 in any year.
 spec fn stamp(year: Int, month: Int, day: Int) -> Int { year * 10_000 + month * 100 + day }
 
-// Wind the calendar back by the rest period: the burial is still resting unless it's behind us.
+// A day is within the rest period if, that many years earlier, it wasn't yet past the burial.
 pub spec fn is_resting(burial: Event, day: Date) -> Bool {
   burial.kind is :burial
     and stamp(day.year - burial.years, day.month, day.day)
@@ -176,6 +175,7 @@ proof fn promises_ignore_order(a: [Event], b: [Event]) {
   claim every day: Date { years_renewed_since(a, day) == years_renewed_since(b, day) }
 }
 
+// One more event adds its years to every earlier promise if it's a renewal, and else changes none.
 proof fn next_event(events: [Event], at: Int) {
   require is_in_order(events), 0 <= at < events.size
   claim if events[at].kind is :renewal {
