@@ -13,3 +13,17 @@
 4. Several short renewals end on the same date as one long one.
 5. The order of the file's rows doesn't change any expiry date.
 6. If any row can't be understood, no plot is reported, since that row might be a burial.
+
+## Other rules
+- Plot names match whatever their capitals, the spaces around them, or the way an accent was typed. `A-1` and `A1` are different plots.
+- Plots are listed in the order, and with the spelling, of their first rows.
+- "Set by" names the last event that moved the expiry date. A rest period that ends on the same day as the lease doesn't move it.
+- If terms from February 28 and February 29 end on the same day, later renewals count from February 29. Otherwise one more burial could cost the family a day.
+- A later lease on the same plot counts from its own date, and never cuts short an earlier lease or a rest period.
+- A burial holds the plot even if it's dated before the first lease, or after a lapse.
+- A renewal that's dated before the plot's first lease is refused, and so is an expiry past the year 9999.
+- A length may be 0, but not blank.
+- Two identical renewal rows are two renewals.
+- Blank rows are skipped, and headings and events may have capitals.
+- A cell can't hold a line break, even in quotes, since two stray quotes could otherwise hide the rows between them.
+- Mistakes in a plot's history are listed once every row can be read. A row that isn't valid CSV is the last one that's checked.
