@@ -24,6 +24,7 @@
 - A renewal that's dated before the plot's first lease is refused, and so is an expiry past the year 9999.
 - A length may be 0, but not blank.
 - Two identical renewal rows are two renewals.
-- Blank rows are skipped, and headings and events may have capitals.
+- Blank rows are skipped, even above the headings. A row is blank if its cells, however many, hold only spaces.
+- Headings and events may have capitals.
 - A cell can't hold a line break, even in quotes, since two stray quotes could otherwise hide the rows between them.
 - Mistakes in a plot's history are listed once every row can be read. A row that isn't valid CSV is the last one that's checked.

@@ -12,20 +12,27 @@ pub data Mistake { line: Int, message: Text }
 // Holds every mistake that was found, so that the clerk can mend them in one go.
 pub data InvalidFile { mistakes: List<Mistake> }
 
-const columns: [Str; 4] = ["plot", "date", "event", "years"]
+// Where the header puts each column, and how many cells it has.
+data Columns { plot: Size, date: Size, event: Size, years: Size, count: Size }
+  where plot < count and date < count and event < count and years < count
 
 pub fn read(text: Str) -> List<Entry> {
   var entries = List<Entry>(), mistakes = List<Mistake>()
   {
-    var rows = read_header(text)
-    while rows.next() {
-      if rows.row.all(cell => unicode.trim(cell).is_empty()) { continue }
-      entries.push(read_entry(rows)) catch mistake { mistakes.push(mistake) }
+    // A named reader would refuse a line of spaces for having too few cells.
+    var rows = csv.reader(text, ',')
+    if not next_filled(edit rows) { fail missing_column("plot", 1) }
+    columns = read_header(rows.row, rows.line)
+    while next_filled(edit rows) {
+      if rows.row.size != columns.count { fail csv_mistake(:wrong_cell_count, rows.line) }
+      entries.push(read_entry(rows.row, columns, rows.line)) catch mistake {
+        mistakes.push(mistake)
+      }
     }
   } catch e {
     mistakes.push(match e {
       Mistake(mistake) => mistake
-      csv.ParseError(error) => Mistake { line: error.line, message: "{error.kind.message()}" }
+      csv.ParseError(error) => csv_mistake(error.kind, error.line)
     })
   }
 
@@ -34,33 +41,50 @@ pub fn read(text: Str) -> List<Entry> {
   entries
 }
 
-fn read_header(text: Str) -> csv.Reader {
-  var rows = csv.named_reader(text, ',')
-  check_one_line(rows.names, rows.line)
-  rows.rename_columns(name => unicode.name_key(name))
-  if columns.first_where(column => not rows.names.any(name => name == column)) is some(missing) {
-    fail Mistake {
-      line: rows.line,
-      message: "there's no \"{missing}\" column: begin with the headings plot,date,event,years",
-    }
+// Moves to the next row that isn't blank, or returns false if there's none.
+fn next_filled(edit rows: csv.Reader) -> Bool {
+  while rows.next() {
+    if not rows.row.all(cell => unicode.trim(cell).is_empty()) { return true }
   }
 
-  rows
+  false
 }
 
-fn read_entry(rows: csv.Reader) -> Entry {
-  line = rows.line
-  check_one_line(rows.row, line)
+fn read_header(cells: [Text], line: Size) -> Columns {
+  check_one_line(cells, line)
 
-  plot = cell(rows, "plot")
+  names = cells.map(cell => unicode.name_key(cell))
+  headings = names.filter(name => not name.is_empty())
+  if Set.of(headings).size < headings.size { fail csv_mistake(:duplicate_column, line) }
+
+  Columns {
+    plot: names.find("plot") else fail missing_column("plot", line),
+    date: names.find("date") else fail missing_column("date", line),
+    event: names.find("event") else fail missing_column("event", line),
+    years: names.find("years") else fail missing_column("years", line),
+    count: cells.size,
+  }
+}
+
+fn read_entry(cells: [Text], columns: Columns, line: Size) -> Entry {
+  require cells.size == columns.count
+
+  check_one_line(cells, line)
+
+  plot = unicode.trim(cells[columns.plot])
   if plot.is_empty() { fail Mistake { line, message: "the plot has no name" } }
 
-  date = Date.parse(cell(rows, "date"))
-    else fail wrong_cell(rows, "date", "a real day, written as YYYY-MM-DD")
-  kind = Kind.from_name(cell(rows, "event").lower_ascii())
-    else fail wrong_cell(rows, "event", "lease, renewal or burial")
-  years = parse_years(cell(rows, "years"))
-    else fail wrong_cell(rows, "years", "a whole number from 0 to 9999")
+  date_cell = unicode.trim(cells[columns.date])
+  date = Date.parse(date_cell)
+    else fail wrong_cell(line, "date", "a real day, written as YYYY-MM-DD", date_cell)
+
+  event_cell = unicode.trim(cells[columns.event])
+  kind = Kind.from_name(event_cell.lower_ascii())
+    else fail wrong_cell(line, "event", "lease, renewal or burial", event_cell)
+
+  years_cell = unicode.trim(cells[columns.years])
+  years = parse_years(years_cell)
+    else fail wrong_cell(line, "years", "a whole number from 0 to 9999", years_cell)
 
   Entry { plot, event: Event { date, kind, years, line } }
 }
@@ -75,10 +99,17 @@ fn check_one_line(cells: [Text], line: Int) {
 
 fn parse_years(text: Str) -> Years? { Years.of(try text.parse_digits(10)) }
 
-fn cell(rows: csv.Reader, column: Str) -> Str {
-  unicode.trim(rows.get(column) else panic("the header has every column"))
+fn csv_mistake(kind: csv.ErrorKind, line: Int) -> Mistake {
+  Mistake { line, message: "{kind.message()}" }
 }
 
-fn wrong_cell(rows: csv.Reader, column: Str, expected: Str) -> Mistake {
-  Mistake { line: rows.line, message: "{column} must be {expected}, not \"{cell(rows, column)}\"" }
+fn missing_column(column: Str, line: Int) -> Mistake {
+  Mistake {
+    line,
+    message: "there's no \"{column}\" column: begin with the headings plot,date,event,years",
+  }
+}
+
+fn wrong_cell(line: Int, column: Str, expected: Str, found: Str) -> Mistake {
+  Mistake { line, message: "{column} must be {expected}, not \"{found}\"" }
 }

@@ -23,6 +23,25 @@ test "a spreadsheet's export is read as it is" {
   expect read(text) == [Entry { plot: "Row 3, no. 4", event }]
 }
 
+test "a blank row is skipped wherever it is, however many cells it has" {
+  blank = each("", "   ", "\t", "\u{a0}", ",", " , , , ", ",,,,,,,", "\" \"")
+  event = Event { date: date("2000-02-29"), kind: :lease, years: 25, line: 4 }
+  expect read("{blank}\n{header}{blank}\r\nA1,2000-02-29,lease,25\n{blank}")
+    == [Entry { plot: "A1", event }]
+}
+
+test "a row with too few or too many cells is refused, unless they're all blank" {
+  row = each(
+    "A",
+    " ,x",
+    "A,2000-01-01,burial",
+    "A,2000-01-01,burial,2,5",
+    "A,2000-01-01,burial,5,",
+    ",,,,x",
+  )
+  expect mistakes(header + row) == ["2: a row has a different number of cells than the header"]
+}
+
 test "every bad row is reported" {
   expect mistakes(header + " ,2000-01-01,lease,5\nA,2000-01-01,lease,5\nA,2000-01-01,buried,5\nA")
     == [
@@ -47,6 +66,9 @@ test "a length is never guessed" {
 test "the headings are required" {
   advice = "column: begin with the headings plot,date,event,years"
   expect mistakes("") == ["1: there's no \"plot\" {advice}"]
+  expect mistakes(" \n,,\n") == ["1: there's no \"plot\" {advice}"]
+  expect mistakes(" \nplot,event,years\n") == ["2: there's no \"date\" {advice}"]
+  expect mistakes("plot,date,years\n") == ["1: there's no \"event\" {advice}"]
   expect mistakes("A,2000-01-01,lease,5\n") == ["1: there's no \"plot\" {advice}"]
   expect mistakes("plot,date,event\n") == ["1: there's no \"years\" {advice}"]
   expect mistakes("plot,date,event,years,Years\n") == ["1: two columns have the same name"]
