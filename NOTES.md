@@ -5,6 +5,7 @@
 - **Do events after the given day count?** We say yes, so a plot with a burial booked for next week isn't shown as lapsed. The report for a past day is therefore what's known now, and not what was known then.
 - **Which comes first, a burial or a renewal on the same day?** We take the burial first, so that the rest period doesn't swallow years that the family has just bought. This never gives an earlier date than the other order.
 - **What if a plot has burials but no lease?** We refuse the file. The likeliest cause is a mistyped plot name, which would leave the real plot looking free.
+- **Are look-alike letters from different alphabets the same plot?** We say no, so a Latin `A1` and a Greek or Cyrillic one are different plots, as are `O1` and `01`. A cemetery may really use both. If each has a lease, a burial under one doesn't hold the other.
 
 ## Rules that must always hold
 1. A plot is never reported as lapsed while anyone in it is within a rest period.
@@ -15,7 +16,8 @@
 6. If any row can't be understood, no plot is reported, since that row might be a burial.
 
 ## Other rules
-- Plot names match whatever their capitals, the spaces around them, or the way an accent was typed. `A-1` and `A1` are different plots.
+- Plot names match whatever their capitals, the spaces around them, or the way an accent was typed. Invisible characters are ignored, any run of spaces of any kind is one space, a dash is a hyphen, and a curly apostrophe is a straight one. `A-1`, `A 1` and `A1` are different plots.
+- A name with nothing visible in it is refused.
 - Plots are listed in the order, and with the spelling, of their first rows.
 - "Set by" names the last event that moved the expiry date. A rest period that ends on the same day as the lease doesn't move it.
 - If terms from February 28 and February 29 end on the same day, later renewals count from February 29. Otherwise one more burial could cost the family a day.

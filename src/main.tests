@@ -44,6 +44,20 @@ test "a burial counts under another spelling, and before it takes place" with sc
   })
 }
 
+test "a burial holds a plot whose names only print alike" with scenarios {
+  alike = each("Row\u{a0}1", "Row 1\u{200b}")
+  input =
+    header + "Row 1,1990-01-01,lease,5\n{alike},1990-01-01,lease,5\n{alike},2020-01-01,burial,20"
+  expected = """
+    Plot   Expires     Set by                         Lapsed by 2027-01-06
+    Row 1  2040-01-01  burial on 2020-01-01 (line 4)  no
+
+    """
+  with_tool(() => {
+    expect run_command("- --on 2027-01-06", input: input) == CommandResult { stdout: expected }
+  })
+}
+
 test "the day defaults to today, in the clerk's time zone" with scenarios {
   (zone_rule, offset) = each(("EAST-14", 14h), ("WEST12", -12h))
   with_tool(() => {

@@ -3,6 +3,7 @@ import csv
 import time { Date }
 import unicode
 import ./anniversary { Years }
+import ./names
 import ./tenure { Event, Kind }
 
 pub data Entry { plot: Text, event: Event }
@@ -53,15 +54,15 @@ fn next_filled(edit rows: csv.Reader) -> Bool {
 fn read_header(cells: [Text], line: Size) -> Columns {
   check_one_line(cells, line)
 
-  names = cells.map(cell => unicode.name_key(cell))
-  headings = names.filter(name => not name.is_empty())
-  if Set.of(headings).size < headings.size { fail csv_mistake(:duplicate_column, line) }
+  headings = cells.map(cell => unicode.name_key(cell))
+  named = headings.filter(heading => not heading.is_empty())
+  if Set.of(named).size < named.size { fail csv_mistake(:duplicate_column, line) }
 
   Columns {
-    plot: names.find("plot") else fail missing_column("plot", line),
-    date: names.find("date") else fail missing_column("date", line),
-    event: names.find("event") else fail missing_column("event", line),
-    years: names.find("years") else fail missing_column("years", line),
+    plot: headings.find("plot") else fail missing_column("plot", line),
+    date: headings.find("date") else fail missing_column("date", line),
+    event: headings.find("event") else fail missing_column("event", line),
+    years: headings.find("years") else fail missing_column("years", line),
     count: cells.size,
   }
 }
@@ -72,7 +73,7 @@ fn read_entry(cells: [Text], columns: Columns, line: Size) -> Entry {
   check_one_line(cells, line)
 
   plot = unicode.trim(cells[columns.plot])
-  if plot.is_empty() { fail Mistake { line, message: "the plot has no name" } }
+  if names.is_missing(plot) { fail Mistake { line, message: "the plot has no name" } }
 
   date_cell = unicode.trim(cells[columns.date])
   date = Date.parse(date_cell)

@@ -51,6 +51,10 @@ test "every bad row is reported" {
     ]
 }
 
+test "an invisible name is no name" {
+  expect mistakes(header + "\u{200b} \u{feff},2000-01-01,lease,5") == ["2: the plot has no name"]
+}
+
 test "a date has to exist, and be written one way" {
   day = each("", "2001-02-29", "1900-02-29", "2000-13-01", "01/02/2000", "2000-1-2", "99-01-02")
   expect mistakes(header + "A,{day},lease,5")

@@ -1,6 +1,7 @@
 // Gathers each plot's events, and reports where it stands on a given day.
 import time { Date }
 import unicode
+import ./names
 import ./register { Entry, InvalidFile, Mistake }
 import ./tenure { Expiry }
 
@@ -15,7 +16,7 @@ pub fn standings(entries: [Entry], day: Date) -> List<Standing> {
   }
 
   var found = List<Standing>(), mistakes = List<Mistake>()
-  for _, rows in entries.group_by(entry => unicode.name_key(entry.plot)) {
+  for _, rows in entries.group_by(entry => names.key(entry.plot)) {
     invariant every earlier in found { respects_rest(earlier, entries, day) }
 
     plot = rows[0].plot
@@ -26,7 +27,7 @@ pub fn standings(entries: [Entry], day: Date) -> List<Standing> {
 
     standing = Standing { plot, expiry, has_lapsed: expiry.has_lapsed_by(day) }
     prove every entry in entries {
-      if unicode.name_key(entry.plot) == unicode.name_key(plot) { rows.has(entry) }
+      if names.key(entry.plot) == names.key(plot) { rows.has(entry) }
     }
 
     found.push(standing)
@@ -39,7 +40,7 @@ pub fn standings(entries: [Entry], day: Date) -> List<Standing> {
 
 spec fn respects_rest(standing: Standing, entries: [Entry], day: Date) -> Bool {
   every entry in entries {
-    if unicode.name_key(entry.plot) == unicode.name_key(standing.plot) {
+    if names.key(entry.plot) == names.key(standing.plot) {
       not (standing.has_lapsed and tenure.is_resting(entry.event, day))
     }
   }
