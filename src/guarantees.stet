@@ -51,9 +51,17 @@ pub proof fn order_is_ignored(a: History, b: History) {
 
   claim expiry(a).date() == expiry(b).date()
 
+  same_events_same_date(a, b, expiry(a), expiry(b))
+}
+
+pub proof fn same_events_same_date(a: [Event], b: [Event], of_a: Expiry, of_b: Expiry) {
+  require is_permutation(a, b)
+
+  claim is_valid(a) == is_valid(b)
+  claim if is_expiry_of(a, of_a) and is_expiry_of(b, of_b) { of_a.date() == of_b.date() }
+
   promises_ignore_order(a, b)
-  spec end = expiry(b).end
-  only_one_end(a, expiry(a).end, end)
+  if is_expiry_of(a, of_a) and is_expiry_of(b, of_b) { only_one_end(a, of_a.end, of_b.end) }
 }
 
 proof fn only_one_end(history: [Event], a: Anniversary, b: Anniversary) {

@@ -3,32 +3,73 @@ import time { Date }
 import unicode
 import ./names
 import ./register { Entry, InvalidFile, Mistake }
-import ./tenure { Expiry }
+import ./tenure { Event, Expiry }
 
 pub data Standing { plot: Text, expiry: Expiry, has_lapsed: Bool }
 
 // Plots keep the order, and the spelling, of their first rows. "a1" and "A1" are one plot, or a
 // burial under one spelling wouldn't protect the other.
 pub fn standings(entries: [Entry], day: Date) -> List<Standing> {
+  claim succeeds == every entry in entries { tenure.is_valid(history_of(entry.plot, entries)) }
+
+  // Every plot is listed, and only once.
+  claim if succeeds {
+    every entry in entries {
+      any standing in result { is_same_plot(standing.plot, entry.plot) }
+    }
+  }
+
+  claim if succeeds { has_no_repeats(result) }
+
+  claim if succeeds {
+    every standing in result { is_right(standing, entries, day) }
+  }
+
   // No plot is shown as lapsed while anyone who's buried under its name is resting.
   claim if succeeds {
     every standing in result { respects_rest(standing, entries, day) }
   }
 
   var found = List<Standing>(), mistakes = List<Mistake>()
-  for _, rows in entries.group_by(entry => names.key(entry.plot)) {
+  groups = entries.group_by(entry => names.key(entry.plot))
+  for key, rows in groups {
+    invariant every earlier in found { is_right(earlier, entries, day) }
+    invariant has_no_repeats(found)
+    invariant every earlier in found { not _rest.has(names.key(earlier.plot)) }
+    invariant if mistakes.is_empty() {
+      every entry in entries {
+        _rest.has(names.key(entry.plot))
+          or (tenure.is_valid(history_of(entry.plot, entries))
+            and any earlier in found { is_same_plot(earlier.plot, entry.plot) })
+      }
+    } else {
+      any entry in entries { not tenure.is_valid(history_of(entry.plot, entries)) }
+    }
+
     invariant every earlier in found { respects_rest(earlier, entries, day) }
 
     plot = rows[0].plot
-    expiry = tenure.expiry(rows.map(row => row.event)) catch e {
+    prove rows == entries.filter(entry => names.key(entry.plot) == key)
+    prove names.key(plot) == key
+    prove entries.has(rows[0])
+    prove rows == rows_of(plot, entries)
+    prove every entry in entries {
+      if names.key(entry.plot) == key {
+        history_of(entry.plot, entries) == history_of(plot, entries)
+      }
+    }
+
+    standing = standing_of(rows, day) catch e {
       mistakes.push(Mistake { line: e.line, message: "plot {plot}: {e.flaw.message}" })
       continue
     }
 
-    standing = Standing { plot, expiry, has_lapsed: expiry.has_lapsed_by(day) }
+    prove is_right(standing, entries, day)
     prove every entry in entries {
       if names.key(entry.plot) == names.key(plot) { rows.has(entry) }
     }
+
+    prove respects_rest(standing, entries, day)
 
     found.push(standing)
   }
@@ -38,7 +79,69 @@ pub fn standings(entries: [Entry], day: Date) -> List<Standing> {
   found
 }
 
+fn standing_of(rows: [Entry], day: Date) -> Standing {
+  require not rows.is_empty()
+  claim succeeds == tenure.is_valid(rows.map(row => row.event))
+  claim if succeeds {
+    result.plot == rows[0].plot
+      and tenure.is_expiry_of(rows.map(row => row.event), result.expiry)
+      and result.has_lapsed == (day > result.expiry.date())
+      and every row in rows {
+        not (result.has_lapsed and tenure.is_resting(row.event, day))
+      }
+  }
+
+  expiry = tenure.expiry(rows.map(row => row.event))
+  Standing { plot: rows[0].plot, expiry, has_lapsed: expiry.has_lapsed_by(day) }
+}
+
+// Shuffling the rows of the whole file changes no plot's date or lapse.
+pub proof fn order_is_ignored(a: [Entry], b: [Entry], day: Date, of_a: Standing, of_b: Standing) {
+  require is_permutation(a, b), is_same_plot(of_a.plot, of_b.plot)
+  require standings(a, day) returns from_a and from_a.has(of_a)
+  require standings(b, day) returns from_b and from_b.has(of_b)
+
+  claim of_a.expiry.date() == of_b.expiry.date() and of_a.has_lapsed == of_b.has_lapsed
+
+  prove is_right(of_a, a, day) and is_right(of_b, b, day)
+  prove is_permutation(rows_of(of_a.plot, a), rows_of(of_b.plot, b))
+
+  tenure.same_events_same_date(
+    history_of(of_a.plot, a),
+    history_of(of_b.plot, b),
+    of_a.expiry,
+    of_b.expiry,
+  )
+}
+
+spec fn is_same_plot(a: Str, b: Str) -> Bool { names.key(a) == names.key(b) }
+
+spec fn rows_of(plot: Str, entries: [Entry]) -> List<Entry> {
+  entries.filter(entry => names.key(entry.plot) == names.key(plot))
+}
+
+spec fn history_of(plot: Str, entries: [Entry]) -> List<Event> {
+  rows_of(plot, entries).map(entry => entry.event)
+}
+
+spec fn has_no_repeats(plots: [Standing]) -> Bool {
+  every j in 0..plots.size {
+    every i in 0..j { not is_same_plot(plots[i].plot, plots[j].plot) }
+  }
+}
+
+// It's spelled as in the plot's first row, has the expiry of that plot's own events, and has lapsed
+// on just the days after that.
+spec fn is_right(standing: Standing, entries: [Entry], day: Date) -> Bool {
+  opaque
+  rows_of(standing.plot, entries).first() is some(first)
+    and first.plot == standing.plot
+    and tenure.is_expiry_of(history_of(standing.plot, entries), standing.expiry)
+    and standing.has_lapsed == (day > standing.expiry.date())
+}
+
 spec fn respects_rest(standing: Standing, entries: [Entry], day: Date) -> Bool {
+  opaque
   every entry in entries {
     if names.key(entry.plot) == names.key(standing.plot) {
       not (standing.has_lapsed and tenure.is_resting(entry.event, day))

@@ -25,7 +25,14 @@ pub data InvalidHistory { line: Int, flaw: Flaw }
 pub type History = List<Event> where not it.is_empty()
 
 // The last day on which the plot is held.
-pub fn Expiry.date(self) -> Date { @end.date() }
+pub fn Expiry.date(self) -> Date {
+  claim every day: Date {
+    (day <= result)
+      == (stamp(day.year, day.month, day.day) <= stamp(@end.year, @end.month, @end.day))
+  }
+
+  @end.date()
+}
 
 pub fn Expiry.has_lapsed_by(self, day: Date) -> Bool {
   claim result == (stamp(day.year, day.month, day.day) > stamp(@end.year, @end.month, @end.day))
@@ -36,10 +43,7 @@ pub fn Expiry.has_lapsed_by(self, day: Date) -> Bool {
 // The events may be in any order.
 pub fn expiry(history: History) -> Expiry {
   claim succeeds == is_valid(history)
-
-  // The plot is held until the last promise runs out, and no longer.
-  claim if succeeds { keeps_every_promise(history, result.end) }
-  claim if succeeds { is_promised(history, result.end) }
+  claim if succeeds { is_expiry_of(history, result) }
 
   // Nobody's rest is cut short.
   claim if succeeds {
@@ -147,7 +151,16 @@ spec fn is_promised(history: [Event], end: Anniversary) -> Bool {
   }
 }
 
-spec fn is_valid(history: [Event]) -> Bool { is_leased(history) and fits_calendar(history) }
+// The plot is held until the last promise runs out, and no longer.
+pub spec fn is_expiry_of(history: [Event], expiry: Expiry) -> Bool {
+  opaque
+  keeps_every_promise(history, expiry.end) and is_promised(history, expiry.end)
+}
+
+pub spec fn is_valid(history: [Event]) -> Bool {
+  opaque
+  is_leased(history) and fits_calendar(history)
+}
 
 spec fn fits_calendar(history: [Event]) -> Bool {
   every event in history {
