@@ -19,7 +19,7 @@
 - Plot names match whatever their capitals, the spaces around them, or the way an accent was typed. Invisible characters are ignored, any run of spaces of any kind is one space, a dash is a hyphen, and a curly apostrophe is a straight one. `A-1`, `A 1` and `A1` are different plots.
 - A name with nothing visible in it is refused.
 - Plots are listed in the order, and with the spelling, of their first rows.
-- "Set by" names the last event that moved the expiry date. A rest period that ends on the same day as the lease doesn't move it.
+- "Set by" names the last event that moved the expiry date. A rest period that ends on the same day as the lease doesn't move it. Events on one day take effect as leases, burials and then renewals, each in the order of their rows.
 - If terms from February 28 and February 29 end on the same day, later renewals count from February 29. Otherwise one more burial could cost the family a day.
 - A later lease on the same plot counts from its own date, and never cuts short an earlier lease or a rest period.
 - A burial holds the plot even if it's dated before the first lease, or after a lapse.

@@ -85,6 +85,7 @@ fn standing_of(rows: [Entry], day: Date) -> Standing {
   claim if succeeds {
     result.plot == rows[0].plot
       and tenure.is_expiry_of(rows.map(row => row.event), result.expiry)
+      and tenure.is_set_by(rows.map(row => row.event), result.expiry)
       and result.has_lapsed == (day > result.expiry.date())
       and every row in rows {
         not (result.has_lapsed and tenure.is_resting(row.event, day))
@@ -130,13 +131,14 @@ spec fn has_no_repeats(plots: [Standing]) -> Bool {
   }
 }
 
-// It's spelled as in the plot's first row, has the expiry of that plot's own events, and has lapsed
-// on just the days after that.
+// It's spelled as in the plot's first row, has its expiry and "Set by" from that plot's own events,
+// and has lapsed on just the days after that.
 spec fn is_right(standing: Standing, entries: [Entry], day: Date) -> Bool {
   opaque
   rows_of(standing.plot, entries).first() is some(first)
     and first.plot == standing.plot
     and tenure.is_expiry_of(history_of(standing.plot, entries), standing.expiry)
+    and tenure.is_set_by(history_of(standing.plot, entries), standing.expiry)
     and standing.has_lapsed == (day > standing.expiry.date())
 }
 

@@ -6,6 +6,8 @@ table Plot    | spelling: Str | identity: Str {
   first       | "A1"          | "A1"
   first_again | "a1"          | "A1"
   second      | "B2"          | "B2"
+  third       | "A 1"         | "A 1"
+  third_again | "A\u{a0}1"    | "A 1"
 }
 
 table MonthDay | text: Str {
@@ -43,32 +45,93 @@ fn model_expiry(rows: [Row]) -> Text {
   latest
 }
 
-// Returns each plot's name in capitals, with its expiry date and whether it has lapsed.
-fn reported(rows: [Row], day: Str) -> List<Text> {
-  text = "plot,date,event,years\n" + rows.map(row => row.line()).join("")
-  lines = format(standings(register.read(text), date(day)), date(day)).lines().map(line => {
-    words = line.words().list()
-    "{words[0].upper_ascii()} {words[1]} {words[words.size - 1]}"
-  })
+// "Set by" is the last event that moved the date, so this works the date out again after each one.
+fn model_set_by(rows: [Row], identity: Str) -> Text {
+  var turns = List<(Text, Int, Int)>()
+  for index, row in rows {
+    rank = match row.kind {
+      :lease => 1
+      :burial => 2
+      :renewal => 3
+    }
 
-  lines[1..].sorted()
+    if row.plot.identity == identity { turns.push((row.date(), rank, index)) }
+  }
+
+  var so_far = List<Row>(), set_by = ""
+  for (day, _, index) in turns.sorted() {
+    before = model_expiry(so_far)
+    so_far.push(rows[index])
+    if model_expiry(so_far) != before {
+      set_by = "{rows[index].kind.name} on {day} (line {index + 2})"
+    }
+  }
+
+  set_by
+}
+
+// Returns the report's lines, or none if a plot has no lease, or has a renewal before every lease.
+fn model_report(rows: [Row], day: Str) -> List<Text>? {
+  var lines: List<Text> = ["Plot|Expires|Set by|Lapsed by {day}"]
+  for index, first in rows {
+    identity = first.plot.identity
+    if rows[..index].any(row => row.plot.identity == identity) { continue }
+
+    own = rows.filter(row => row.plot.identity == identity)
+    leased = try own.filter(row => row.kind is :lease).map(row => row.date()).min()
+    if own.any(row => row.kind is :renewal and row.date() < leased) { return none }
+
+    expires = model_expiry(own)
+    lapsed = if day > expires { "yes" } else { "no" }
+    lines.push("{first.plot.spelling}|{expires}|{model_set_by(rows, identity)}|{lapsed}")
+  }
+
+  lines
+}
+
+// Returns the report's lines with a bar between the columns, or none if the file is refused.
+fn reported(rows: [Row], day: Str) -> List<Text>? {
+  text = "plot,date,event,years\n" + rows.map(row => row.line()).join("")
+  plots = standings(register.read(text), date(day)) catch _ { return none }
+  format(plots, date(day)).lines().map(line => {
+    line.split_text("  ").map(cell => cell.trim()).filter(cell => cell != "").join("|")
+  })
 }
 
 test "reports match the model, in any order" (history: List<Row>, year: Year, on: MonthDay) {
   var rows = copy history
-  for plot in [Plot.first, Plot.second] {
+  for plot in [Plot.first, Plot.second, Plot.third] {
     rows.push(Row { plot, year: 2092, day: :new_year, kind: :lease, years: 1 })
   }
 
   day = real_day(year, on.text)
-  var expected = List<Text>()
-  for identity in ["A1", "B2"] {
-    expires = model_expiry(rows.filter(row => row.plot.identity == identity))
-    expected.push("{identity} {expires} {if day > expires { "yes" } else { "no" }}")
+  expect reported(rows, day) is not none
+  expect reported(rows, day) == model_report(rows, day)
+  expect reported(rows.reversed(), day) == model_report(rows.reversed(), day)
+}
+
+test "a file is refused just when the model refuses it" (rows: List<Row>) {
+  expect reported(rows, "2100-02-28") == model_report(rows, "2100-02-28")
+}
+
+// Generated histories seldom have a tie that decides "Set by", so this tries all the small ones.
+test "ties around February 29 match the model" {
+  var events = List<Row>()
+  for kind in tenure.Kind.all {
+    for day in [MonthDay.february_28, :february_29] {
+      for years in [0, 1, 4] {
+        events.push(Row { plot: :first, year: 2092, day, kind, years })
+      }
+    }
   }
 
-  expect reported(rows, day) == expected
-  expect reported(rows.reversed(), day) == expected
+  for a in events {
+    for b in events {
+      for c in events {
+        expect reported([a, b, c], "2096-02-29") == model_report([a, b, c], "2096-02-29")
+      }
+    }
+  }
 }
 
 test "a damaged file is reported on or refused, and never crashes" (position: u16, byte: u8?) {

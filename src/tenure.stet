@@ -1,5 +1,5 @@
 // When one plot's lease expires, given its history.
-part guarantees
+part guarantees, set_by
 
 import time { Date }
 import ./anniversary { Anniversary, Years }
@@ -43,7 +43,7 @@ pub fn Expiry.has_lapsed_by(self, day: Date) -> Bool {
 // The events may be in any order.
 pub fn expiry(history: History) -> Expiry {
   claim succeeds == is_valid(history)
-  claim if succeeds { is_expiry_of(history, result) }
+  claim if succeeds { is_expiry_of(history, result) and is_set_by(history, result) }
 
   // Nobody's rest is cut short.
   claim if succeeds {
@@ -56,10 +56,12 @@ pub fn expiry(history: History) -> Expiry {
 
   check_lease(history)
 
-  events = history.sorted_by(event => (event.date, Int(event.kind)))
+  events: History = history.sorted_by(event => (event.date, Int(event.kind), event.line))
   prove events[0].kind is not :renewal  // No renewal comes before the first lease.
   proof promises_ignore_order(events, history)
-  replay(events)
+  found = replay(events)
+  proof set_by_ignores_order(events, history, found)
+  found
 }
 
 fn replay(events: History) -> Expiry {
@@ -69,15 +71,25 @@ fn replay(events: History) -> Expiry {
     keeps_every_promise(events, result.end) and is_promised(events, result.end)
   }
 
+  claim if succeeds { is_set_by(events, result) }
+
   first = events[0]
   var current = Expiry { end: first.counted_from(Anniversary.of(first.date)), set_by: first }
+  spec var moved_at = 0
   for at in 1..events.size {
+    invariant 0 <= moved_at < at and events[moved_at] == current.set_by
+    invariant reaches(events[..moved_at + 1], current.date())
+    invariant not reaches(events[..moved_at], current.date())
     invariant keeps_every_promise(events[..at], current.end)
     invariant is_promised(events[..at], current.end)
 
     proof next_event(events, at)
+    spec before = current
     current = current.after(events[at])
+    spec moved_at = if current.date() == before.date() { moved_at } else { at }
   }
+
+  proof first_to_reach(events, moved_at, current)
 
   current
 }
@@ -175,11 +187,30 @@ spec fn is_leased(history: [Event]) -> Bool {
   }
 }
 
+// Events take effect by date. On one day, it's leases, burials and then renewals, each by line.
+spec fn comes_before(a: Event, b: Event) -> Bool {
+  (a.date, a.kind is :renewal, a.kind is :burial, a.line)
+    < (b.date, b.kind is :renewal, b.kind is :burial, b.line)
+}
+
+// "Set by" is the event with which the history first reaches its expiry date. The events before it
+// fall short of that date, and none after it is needed.
+pub spec fn is_set_by(history: [Event], expiry: Expiry) -> Bool {
+  opaque
+  history.has(expiry.set_by)
+    and not reaches(history.filter(event => comes_before(event, expiry.set_by)), expiry.date())
+    and reaches(history.filter(event => not comes_before(expiry.set_by, event)), expiry.date())
+}
+
+spec fn reaches(history: [Event], day: Date) -> Bool {
+  any event in history {
+    event.kind is not :renewal and promise(history, event) >= stamp(day.year, day.month, day.day)
+  }
+}
+
 spec fn is_in_order(events: [Event]) -> Bool {
   every j in 0..events.size {
-    every i in 0..j {
-      (events[i].date, Int(events[i].kind)) <= (events[j].date, Int(events[j].kind))
-    }
+    every i in 0..j { not comes_before(events[j], events[i]) }
   }
 }
 

@@ -85,6 +85,14 @@ test "when February 28 and 29 tie, renewals count from February 29" {
     == "2028-02-29 by line 3"
 }
 
+test "of events on one day, the last that moved the date is named" {
+  lease = "lease 2000-06-01 25"
+  expect outcome([lease, "renewal 2010-03-04 5", "renewal 2010-03-04 5"]) == "2035-06-01 by line 3"
+  expect outcome([lease, "renewal 2010-03-04 5", "renewal 2010-03-04 0"]) == "2030-06-01 by line 2"
+  expect outcome([lease, "burial 2010-03-04 20", "burial 2010-03-04 20"]) == "2030-03-04 by line 2"
+  expect outcome(["burial 2000-06-01 25", lease]) == "2025-06-01 by line 2"
+}
+
 test "a history that makes no sense is refused" {
   expect outcome(["burial 2000-06-01 25"]) fails InvalidHistory { line: 1, flaw: :no_lease }
   expect outcome(["lease 2000-06-01 25", "renewal 2000-05-31 5"]) fails InvalidHistory {
