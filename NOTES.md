@@ -1,6 +1,7 @@
 # Notes
 
 ## Open questions
+- **Should short renewals equal one long one even with a burial between them?** SPEC.md gives no condition, but we say no. A rest period that outlasts the lease also covers the years that were bought before the burial, so the long renewal itself ends on different dates before and after it. With a 25-year lease from 2000 and a 30-year rest from 2010, 7 years bought in 2005 end in 2040, and in 2015 they end in 2047. Buying 3 in 2005 and 4 in 2015 ends in 2044. A new lease between them acts the same way.
 - **Is a lease still held on its expiry date?** We say yes. It expires on an anniversary, and has lapsed from the next day. A rest period includes its last anniversary in the same way.
 - **Do events after the given day count?** We say yes, so a plot with a burial booked for next week isn't shown as lapsed. The report for a past day is therefore what's known now, and not what was known then.
 - **Which comes first, a burial or a renewal on the same day?** We take the burial first, so that the rest period doesn't swallow years that the family has just bought. This never gives an earlier date than the other order.
@@ -11,7 +12,7 @@
 1. A plot is never reported as lapsed while anyone in it is within a rest period.
 2. A burial never shortens a lease, and extends it if the rest period would outlast it.
 3. A term that began on February 29 ends on February 29 whenever it ends in a leap year.
-4. Several short renewals end on the same date as one long one.
+4. Several short renewals end on the same date as one long one, if no lease or burial comes between any of them, the long one included. Whatever comes between, they end no earlier than the long one would if it were bought with the first of them, and no later than if it were bought with the last.
 5. The order of the file's rows doesn't change any expiry date.
 6. If any row can't be understood, no plot is reported, since that row might be a burial.
 

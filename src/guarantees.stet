@@ -46,6 +46,38 @@ pub proof fn short_renewals_add_up(
   only_one_end(with_short, expiry(with_short).end, end)
 }
 
+// A lease or a burial between the short renewals may already cover the years that were bought
+// before it. Then the day of the long renewal matters too, and the short ones end between its
+// extremes.
+pub proof fn short_renewals_are_bounded(
+  history: History,
+  short: [Event],
+  long: Event,
+  with_short: History,
+  with_long: History,
+) {
+  require with_short == history + short, with_long == history + [long]
+  require is_valid(with_short), is_valid(with_long)
+  require long.kind is :renewal, long.years == short.sum(renewal => renewal.years)
+  require every renewal in short { renewal.kind is :renewal }
+
+  claim if every renewal in short { long.date <= renewal.date } {
+    expiry(with_short).date() >= expiry(with_long).date()
+  }
+
+  claim if every renewal in short { long.date >= renewal.date } {
+    expiry(with_short).date() <= expiry(with_long).date()
+  }
+
+  prove if every renewal in short { long.date <= renewal.date } {
+    every event in history { promise(with_short, event) >= promise(with_long, event) }
+  }
+
+  prove if every renewal in short { long.date >= renewal.date } {
+    every event in history { promise(with_short, event) <= promise(with_long, event) }
+  }
+}
+
 pub proof fn order_is_ignored(a: History, b: History) {
   require is_permutation(a, b), is_valid(a)
 

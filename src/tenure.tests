@@ -73,6 +73,20 @@ test "renewals bring a lease or a rest period back to February 29" {
     == "2028-02-29 by line 3"
 }
 
+test "short renewals equal a long one, unless a burial between them moves the date" {
+  lease = "lease 2000-02-29 25"
+  (first, second) = ("renewal 2005-01-01 3", "renewal 2015-01-01 4")
+  expect outcome([lease, first, second]) == "2032-02-29 by line 3"
+  expect outcome([lease, "renewal {each("2005", "2015")}-01-01 7"]) == "2032-02-29 by line 2"
+  expect outcome([lease, first, second, "burial 2010-06-01 10"]) == "2032-02-29 by line 3"
+
+  // No one date could equal the long renewal's on both days.
+  burial = "burial 2010-06-01 30"
+  expect outcome([lease, burial, "renewal 2005-01-01 7"]) == "2040-06-01 by line 2"
+  expect outcome([lease, burial, first, second]) == "2044-06-01 by line 4"
+  expect outcome([lease, burial, "renewal 2015-01-01 7"]) == "2047-06-01 by line 3"
+}
+
 test "the date of a renewal doesn't become the anniversary" {
   expect outcome(["lease 2000-02-28 25", "renewal 2024-02-29 3"]) == "2028-02-28 by line 2"
 }
