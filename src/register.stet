@@ -1,4 +1,6 @@
 // Reads the clerk's file, which is CSV with a row for each event.
+part layout
+
 import csv
 import time { Date }
 import unicode
@@ -18,13 +20,29 @@ data Columns { plot: Size, date: Size, event: Size, years: Size, count: Size }
   where plot < count and date < count and event < count and years < count
 
 pub fn read(text: Str) -> List<Entry> {
+  // Each row after the header that isn't blank becomes one entry, which says what the row does.
+  claim if succeeds {
+    is_reading_of(result, filled_rows(csv.without_bom(text, true)))
+  }
+
+  spec all = filled_rows(csv.without_bom(text, true))
   var entries = List<Entry>(), mistakes = List<Mistake>()
   {
     // A named reader would refuse a line of spaces for having too few cells.
     var rows = csv.reader(text, ',')
     if not next_filled(edit rows) { fail missing_column("plot", 1) }
     columns = read_header(rows.row, rows.line)
+    prove is_header(all[0], columns)
     while next_filled(edit rows) {
+      invariant is_plain_csv(rows)
+      invariant if mistakes.is_empty() {
+        entries.size < all.size and filled_rows(rows.remaining()) == all[entries.size + 1..]
+      }
+
+      invariant if mistakes.is_empty() {
+        every i, entry in entries { is_row_of(entry, all[i + 1], all[0]) }
+      }
+
       if rows.row.size != columns.count { fail csv_mistake(:wrong_cell_count, rows.line) }
       entries.push(read_entry(rows.row, columns, rows.line)) catch mistake {
         mistakes.push(mistake)
@@ -44,14 +62,32 @@ pub fn read(text: Str) -> List<Entry> {
 
 // Moves to the next row that isn't blank, or returns false if there's none.
 fn next_filled(edit rows: csv.Reader) -> Bool {
+  proved require is_plain_csv(rows)
+  claim if succeeds { is_plain_csv(rows) }
+  claim if succeeds {
+    filled_rows((old rows).remaining())
+      == if result { [as_bytes(rows.row)] + filled_rows(rows.remaining()) } else { [] }
+  }
+
   while rows.next() {
-    if not rows.row.all(cell => unicode.trim(cell).is_empty()) { return true }
+    invariant is_plain_csv(rows)
+    invariant filled_rows(rows.remaining()) == filled_rows((old rows).remaining())
+
+    if not is_blank(rows.row) { return true }
   }
 
   false
 }
 
+fn is_blank(cells: [Text]) -> Bool {
+  claim result == is_blank_row(as_bytes(cells))
+
+  cells.all(cell => unicode.trim(cell).is_empty())
+}
+
 fn read_header(cells: [Text], line: Size) -> Columns {
+  claim if succeeds { is_header(as_bytes(cells), result) }
+
   check_one_line(cells, line)
 
   headings = cells.map(cell => unicode.name_key(cell))
@@ -69,6 +105,7 @@ fn read_header(cells: [Text], line: Size) -> Columns {
 
 fn read_entry(cells: [Text], columns: Columns, line: Size) -> Entry {
   require cells.size == columns.count
+  claim if succeeds { says(as_bytes(cells), columns, result) }
 
   check_one_line(cells, line)
 
@@ -93,6 +130,8 @@ fn read_entry(cells: [Text], columns: Columns, line: Size) -> Entry {
 // CSV would read two stray quotes, such as ditto marks, as one cell that holds the rows between
 // them. One of those could be a burial.
 fn check_one_line(cells: [Text], line: Int) {
+  claim succeeds == is_one_line(as_bytes(cells))
+
   if cells.any(text => text.has('\n') or text.has('\r')) {
     fail Mistake { line, message: "a quote isn't closed on this line" }
   }

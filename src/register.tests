@@ -84,3 +84,83 @@ test "stray quotes can't hide a burial" {
   expect mistakes("plot,date,event,years,\"\nA,2001-01-01,burial,30,\"\nA,2000-01-01,lease,5,")
     == ["1: a quote isn't closed on this line"]
 }
+
+// The proof says what an accepted file means. This also checks which files are accepted, and lines.
+table Name       | cell: Str          | plot: Str {
+  plain          | "A1"               | "A1"
+  padded         | " A1\u{a0}"        | "A1"
+  quoted         | `"Row 3, ""Oak"""` | `Row 3, "Oak"`
+  like_a_comment | "#4"               | "#4"
+  like_a_heading | "plot"             | "plot"
+}
+
+table Blank  | text: Str {
+  empty      | ""
+  spaces     | " \t"
+  commas     | ",,,,"
+  few_commas | " ,"
+}
+
+type Column = plot | date | event | years
+data Row { name: Name, day: Date, kind: Kind, years: Years }
+type Line = good(Row) | repeated(Row) | spoiled(Row, Column) | blank(Blank)
+
+fn Row.cells(self) -> List<Text> { [@name.cell, "{@day}", @kind.name, "{@years}", "a note"] }
+
+// Moves the first few cells to the end, so that each column is tried in each place.
+fn rotated(cells: [Text], shift: u8) -> Text {
+  at = Int(shift) % cells.size
+  (cells[at..] + cells[..at]).join(",")
+}
+
+test "each line is a blank, one event or one mistake" (
+  lines: List<Line>,
+  shift: u8,
+  is_crlf: Bool,
+  is_ended: Bool,
+) {
+  var file: List<Text> = [rotated(["plot", "date", "event", "years", "note"], shift)]
+  var entries = List<Entry>(), bad_lines = List<Int>()
+  for line in lines {
+    match line {
+      :good(row) | :repeated(row) => for _ in 0..if line is :repeated(_) { 2 } else { 1 } {
+        file.push(rotated(row.cells(), shift))
+        event = Event { date: row.day, kind: row.kind, years: row.years, line: file.size }
+        entries.push(Entry { plot: row.name.plot, event })
+      }
+      :spoiled(row, column) => {
+        var cells = row.cells()
+        cells[Int(column)] = ""
+        file.push(rotated(cells, shift))
+        bad_lines.push(file.size)
+      }
+      :blank(blank) => file.push(blank.text)
+    }
+  }
+
+  if is_ended { file.push("") }
+  text = file.join(if is_crlf { "\r\n" } else { "\n" })
+  found = read(text) catch e {
+    expect not bad_lines.is_empty() and e.mistakes.map(mistake => mistake.line) == bad_lines
+    return
+  }
+
+  expect bad_lines.is_empty() and found == entries
+}
+
+test "a row with only one cell filled isn't blank" {
+  row = each("A,,,,", ",2000-01-01,,,", ",,burial,,", ",,,20,", ",,,,Maria Rossi")
+  expect mistakes("plot,date,event,years,note\n{row}").size == 1
+}
+
+test "a row that isn't valid CSV stops the reading" {
+  row = each(
+    `A,2001-01-01,burial,"30`,
+    `A"1,2001-01-01,burial,30`,
+    `"A"1,2001-01-01,burial,30`,
+    "A\rB",
+  )
+  expect read(header + "A,2000-01-01,lease,5\n{row}\nB,2000-01-01,lease,5") fails InvalidFile {
+    mistakes: [Mistake { line: 3, .. }],
+  }
+}
