@@ -29,6 +29,32 @@ fn complain(exit_code: u8, message: Str) -> u8 {
 }
 
 fn main() -> u8 {
+  // Nothing is printed unless the whole file is understood.
+  claim if register.read failed _ or report.standings failed _ {
+    result == 1 and io.printed() == ""
+  }
+
+  claim before io.with_stdout { register.read returned _ and report.standings returned _ }
+
+  // What's printed is the report on all of the file's entries, for the day that was asked for.
+  claim before register.read(text) {
+    any read_text returned contents { contents == text }
+  }
+
+  claim before report.standings(entries, day) {
+    (any register.read returned all { entries == all }) and any cli.read<Options> returned options {
+      options.on == day or (options.on is none and any today returned now { day == now })
+    }
+  }
+
+  claim if result == 0 {
+    after cli.read<Options> returned _ { report.standings returned _ }
+  }
+
+  claim if result == 0 {
+    every report.standings(_, day) returned plots { io.printed() == report.format(plots, day) }
+  }
+
   options = cli.read<Options>("tenure", reject_repeats: true) catch e { return cli.report(e) }
   day = (options.on else today()) catch e { return complain(2, "{e}: give the day with --on") }
   contents = read_text(options.file) catch e { return complain(2, "{e}") }

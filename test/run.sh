@@ -27,3 +27,11 @@ code=0
 test "$code" = 1
 test ! -s report
 grep -q 'line 500002: date must be a real day' errors
+
+# A report that can't be written isn't passed off as complete.
+if [ -w /dev/full ]; then
+  code=0
+  printf 'plot,date,event,years\nA,2000-01-01,lease,5\n' | "$PROGRAM" - > /dev/full 2> errors || code=$?
+  test "$code" = 3
+  grep -q 'the report is incomplete' errors
+fi
