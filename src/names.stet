@@ -4,6 +4,11 @@ import unicode
 // Two spellings are one plot if they have the same key. The clerk can't see how `Row 1` differs
 // from `Row 1` with a no-break space, and a burial under one has to hold the other.
 pub fn key(name: Str) -> Text {
+  // Most names have nothing to replace, and this is called for every row.
+  if name.bytes.all(b => b is ' '..='~') and not name.contains("  ") {
+    return unicode.name_key(name)
+  }
+
   var plain = "", is_after_space = false
   for c in name.chars {
     shown = looks_like(c) else continue

@@ -55,3 +55,8 @@ test "a name's key is its plain words, however it's disguised" (pieces: List<(Pi
   expect key(typed) == plain.words().list().join(" ")
   expect is_missing(typed) == plain.is_blank()
 }
+
+// The zero-width space takes even a plain name past the shortcut in `key`.
+test "an invisible character changes no key" (name: Text) {
+  expect key(name + "\u{200b}") == key(name)
+}
