@@ -7,6 +7,11 @@ pub proof fn burial_never_shortens(history: History, burial: Event, extended: Hi
   require is_valid(history), is_valid(extended)
 
   claim expiry(extended).date() >= expiry(history).date()
+
+  // A burial leaves every earlier promise standing.
+  prove every event in history {
+    extended.has(event) and promise(extended, event) == promise(history, event)
+  }
 }
 
 pub proof fn leap_day_returns(history: History) {

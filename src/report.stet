@@ -21,6 +21,7 @@ pub fn standings(entries: [Entry], day: Date) -> List<Standing> {
 
   claim if succeeds { has_no_repeats(result) }
 
+  // Each has its own answers, and so none is made up.
   claim if succeeds {
     every standing in result { is_right(standing, entries, day) }
   }
@@ -34,8 +35,9 @@ pub fn standings(entries: [Entry], day: Date) -> List<Standing> {
   groups = entries.group_by(entry => names.key(entry.plot))
   for key, rows in groups {
     invariant every earlier in found { is_right(earlier, entries, day) }
-    invariant has_no_repeats(found)
     invariant every earlier in found { not _rest.has(names.key(earlier.plot)) }
+
+    // Each plot is still to come or is listed, until one is refused.
     invariant if mistakes.is_empty() {
       every entry in entries {
         _rest.has(names.key(entry.plot))
@@ -46,9 +48,9 @@ pub fn standings(entries: [Entry], day: Date) -> List<Standing> {
       any entry in entries { not tenure.is_valid(history_of(entry.plot, entries)) }
     }
 
-    invariant every earlier in found { respects_rest(earlier, entries, day) }
-
     plot = rows[0].plot
+
+    // The group is all of this plot's rows, under any of its spellings.
     prove rows == entries.filter(entry => names.key(entry.plot) == key)
     prove names.key(plot) == key
     prove entries.has(rows[0])
@@ -63,13 +65,6 @@ pub fn standings(entries: [Entry], day: Date) -> List<Standing> {
       mistakes.push(Mistake { line: e.line, message: "plot {plot}: {e.flaw.message}" })
       continue
     }
-
-    prove is_right(standing, entries, day)
-    prove every entry in entries {
-      if names.key(entry.plot) == names.key(plot) { rows.has(entry) }
-    }
-
-    prove respects_rest(standing, entries, day)
 
     found.push(standing)
   }

@@ -33,7 +33,6 @@ proof fn set_by_ignores_order(a: [Event], b: [Event], found: Expiry) {
   prove a.has(found.set_by)
 
   permutation_has_same_items(a, b)
-  prove b.has(found.set_by)
   reaching_ignores_order(
     a.filter(event => comes_before(event, found.set_by)),
     b.filter(event => comes_before(event, found.set_by)),
@@ -50,8 +49,6 @@ proof fn reaching_ignores_order(a: [Event], b: [Event], day: Date) {
   require is_permutation(a, b)
 
   claim reaches(a, day) == reaches(b, day)
-
-  promises_ignore_order(a, b)
 }
 
 proof fn more_reaches_as_far(fewer: [Event], more: [Event], day: Date) {

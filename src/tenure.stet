@@ -77,9 +77,11 @@ fn replay(events: History) -> Expiry {
   var current = Expiry { end: first.counted_from(Anniversary.of(first.date)), set_by: first }
   spec var moved_at = 0
   for at in 1..events.size {
+    // The date is first reached with the event at `moved_at`.
     invariant 0 <= moved_at < at and events[moved_at] == current.set_by
     invariant reaches(events[..moved_at + 1], current.date())
     invariant not reaches(events[..moved_at], current.date())
+
     invariant keeps_every_promise(events[..at], current.end)
     invariant is_promised(events[..at], current.end)
 
