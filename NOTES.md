@@ -14,7 +14,8 @@
 3. A term that began on February 29 ends on February 29 whenever it ends in a leap year.
 4. Several short renewals end on the same date as one long one, if no lease or burial comes between any of them, the long one included. Whatever comes between, they end no earlier than the long one would if it were bought with the first of them, and no later than if it were bought with the last.
 5. The order of the file's rows doesn't change any expiry date.
-6. If any row can't be understood, no plot is reported, since that row might be a burial.
+6. No row is passed over unread: each one below the headings that isn't blank is exactly one event. If any row can't be understood, no plot is reported, since that row might be a burial.
+7. Each plot is listed once, with the date and the "Set by" of its own events, and is marked as lapsed on just the days after that date.
 
 ## Other rules
 - Plot names match whatever their capitals, the spaces around them, or the way an accent was typed. Invisible characters are ignored, any run of spaces of any kind is one space, a dash is a hyphen, and a curly apostrophe is a straight one. `A-1`, `A 1` and `A1` are different plots.

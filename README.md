@@ -36,15 +36,30 @@ A plot is still held on its expiry date, and has lapsed from the next day. **Feb
 If the file has mistakes, they're listed by line and no plot is reported. NOTES.md has the finer rules.
 
 ## What's proved
-For every history that's accepted:
+**Reading the file.** If a file is accepted, each row below the headings that isn't blank has become exactly one event, with the plot, date, kind and years that its cells give. No line is hidden inside another row's quotes.
+
+**The report.** For the events that were read:
+- Every plot is listed exactly once, spelled as in its first row, and no other plot is.
 - A plot isn't marked as lapsed while anyone who's buried in it is within a rest period.
-- The expiry date is exact. Each lease and burial promises its own years, plus those of every renewal from its day on, and the plot expires when the last promise runs out. It has lapsed on just the days after that.
+- Each plot's expiry date is exact, and comes from its own events. Each lease and burial promises its own years, plus those of every renewal from its day on, and the plot expires when the last promise runs out. It's marked as lapsed on just the days after that.
+- "Set by" is the event of that plot with which its history first reaches that date.
+- The order of the rows changes no expiry date and no lapse.
+- They're refused if, and only if, some plot has no lease, has a renewal before its first lease, or runs past the year 9999.
+
+**One plot's date.** For every history that's accepted:
 - Adding a burial never makes the expiry date earlier.
 - A term that began on February 29 ends on that day in leap years, and on February 28 in others.
-- Several short renewals end on the same date as one long one, if no lease or burial comes between them.
-- The order of a plot's events in the file doesn't change its expiry date.
+- Several short renewals end on the same date as one long one, if no lease or burial comes between any of them, the long one included. Whatever comes between, they end no earlier than the long one would if it were bought with the first of them, and no later than if it were bought with the last.
 
-A plot's history is refused only if it has no lease, has a renewal before its first lease, or runs past the year 9999.
+**The command.** If it exits with 0, other than for `--help`, it has printed the table for that report and nothing else, for the day that `--on` gives, or else today. If a row or a history is refused, it prints nothing to standard output, and exits with 1.
+
+## Where the proofs stop
+- They take "the same plot" from the program's own rule for names. Which spellings match is only tested.
+- They say what an accepted file means. That a well-formed file is accepted is only tested, and so are line numbers, both in "Set by" and in messages.
+- They end at each plot's answers. Writing those into the table's columns, and the order of its plots, are only tested.
+- They rely on Stet's libraries for CSV, dates and Unicode, which also decide what counts as a space or a capital.
 
 ## What's only tested
-Reading the file and the options, finding today's date, which spellings count as the same plot, that each plot is listed once with its own dates, which event is named under "Set by", and printing the table. The tests compare dates and lapses in whole reports with a separate model, and run the built program on 200,000 plots.
+Besides those: reading the options and the file's bytes, finding today's date, the wording of mistakes, and exit codes 2 and 3.
+
+The tests compare whole reports, with every column and every refusal for a missing or late lease, against a separate model. They check on generated files that each line is a blank, one event or one mistake, and they run the built program on 200,000 plots. None of the rules above depends on a check of the answer at run time.
