@@ -47,6 +47,7 @@ fn main() -> u8 {
     }
   }
 
+  claim if result == 0 { cli.read<Options> called }
   claim if result == 0 {
     after cli.read<Options> returned _ { report.standings returned _ }
   }
