@@ -58,6 +58,20 @@ test "a burial holds a plot whose names only print alike" with scenarios {
   })
 }
 
+test "a burial holds a plot that was typed with another dash, or at full width" with scenarios {
+  alike = each("A\u{fe63}1", "A\u{5be}1", "A\u{ff0d}1", "Ａ-１")
+  input =
+    header + "A-1,1990-01-01,lease,5\n{alike},2020-01-01,lease,5\n{alike},2020-01-01,burial,20"
+  expected = """
+    Plot  Expires     Set by                         Lapsed by 2027-01-06
+    A-1   2040-01-01  burial on 2020-01-01 (line 4)  no
+
+    """
+  with_tool(() => {
+    expect run_command("- --on 2027-01-06", input: input) == CommandResult { stdout: expected }
+  })
+}
+
 test "the day defaults to today, in the clerk's time zone" with scenarios {
   (zone_rule, offset) = each(("EAST-14", 14h), ("WEST12", -12h))
   with_tool(() => {
