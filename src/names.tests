@@ -26,6 +26,53 @@ test "a word processor's dashes and apostrophes are the keyboard's" {
   expect key("St Ann{each("\u{2018}", "\u{2019}")}s 4") == key("St Ann's 4")
 }
 
+// The characters come from Unicode's own lists, so that one can't be forgotten here and in `key`.
+fn chars_with(property: Str) -> List<Char> {
+  ranges = unicode.property_ranges(property) else panic("Unicode has that property")
+  var found = List<Char>()
+  for range in ranges.chunks(2) {
+    for code in range[0]..=range[1] {
+      found.push(Char.of(u32(code)) else panic("that's a character"))
+    }
+  }
+
+  found
+}
+
+test "every dash is a hyphen" {
+  for dash in chars_with("Dash") + chars_with("Dash_Punctuation") + ['\u{2043}'] {
+    expect key("A{dash}1") == key("A-1")
+  }
+}
+
+test "every curly quote is a straight one" {
+  for c in "\u{2018}\u{2019}\u{201a}\u{201b}\u{2bc}".chars { expect key("Ann{c}s") == key("Ann's") }
+  for c in "\u{201c}\u{201d}\u{201e}\u{201f}".chars { expect key("{c}Oak{c}") == key("\"Oak\"") }
+}
+
+test "a name is the same at any width" (name: Text) {
+  var wide = ""
+  for c in name.chars {
+    wide.push_char(
+      if c is '!'..='~' {
+        Char.of(u32(Int(c) + 0xfee0)) else panic("ASCII has full-width forms")
+      } else {
+        c
+      }
+    )
+  }
+
+  expect key(wide) == key(name)
+  expect key("ｶﾞ-1") == key("ガ-1")
+}
+
+test "a Roman numeral that's one character is its letters" {
+  numerals = "I II III IV V VI VII VIII IX X XI XII L C D M".words().list()
+  for at, numeral in each("ⅠⅡⅢⅣⅤⅥⅦⅧⅨⅩⅪⅫⅬⅭⅮⅯ", "ⅰⅱⅲⅳⅴⅵⅶⅷⅸⅹⅺⅻⅼⅽⅾⅿ").char_list() {
+    expect key("{numeral}-1") == key("{numerals[at]}-1")
+  }
+}
+
 test "an accent matches however it was typed" {
   expect key(each("e\u{301}1", "E\u{200b}\u{301}1")) == key("É1")
 }
