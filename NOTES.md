@@ -18,7 +18,7 @@
 7. Each plot is listed once, with the date and the "Set by" of its own events, and is marked as lapsed on just the days after that date.
 
 ## Other rules
-- Plot names match whatever their capitals, the spaces around them, or the way an accent was typed. Invisible characters are ignored, any run of spaces of any kind is one space, a dash is a hyphen, and a curly apostrophe is a straight one. `A-1`, `A 1` and `A1` are different plots.
+- Plot names match whatever their capitals, the spaces around them, or the way an accent was typed. Invisible characters are ignored, any run of spaces of any kind is one space, any dash is a hyphen, and a curly apostrophe or quote is a straight one. Full-width `Ａ１` is `A1`, and the numeral `Ⅳ` is `IV`. `A-1`, `A 1` and `A1` are different plots.
 - A name with nothing visible in it is refused.
 - Plots are listed in the order, and with the spelling, of their first rows.
 - "Set by" names the last event that moved the expiry date. A rest period that ends on the same day as the lease doesn't move it. Events on one day take effect as leases, burials and then renewals, each in the order of their rows.

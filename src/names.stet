@@ -10,7 +10,7 @@ pub fn key(name: Str) -> Text {
   }
 
   var plain = "", is_after_space = false
-  for c in name.chars {
+  for c in in_ordinary_forms(name).chars {
     shown = looks_like(c) else continue
     if shown != ' ' {
       if is_after_space { plain.push(' ') }
@@ -27,14 +27,35 @@ pub fn key(name: Str) -> Text {
 // Returns true if there's nothing to see in the name.
 pub fn is_missing(name: Str) -> Bool { name.chars.all(c => (looks_like(c) else ' ') == ' ') }
 
+// Spells out Roman numerals, and undoes the full and half widths that East Asian keyboards type.
+// NFKC isn't applied to the rest, since it would make `A1²` the same as `A12`.
+fn in_ordinary_forms(name: Str) -> Text {
+  var ordinary = ""
+  for c in name.chars {
+    if c is '\u{2160}'..='\u{217f}' | '\u{ff00}'..='\u{ffef}' {
+      ordinary.add(unicode.nfkc("{c}"))
+    } else {
+      ordinary.push_char(c)
+    }
+  }
+
+  ordinary
+}
+
 // Returns the ordinary character that `c` passes for, or none if it's invisible.
 fn looks_like(c: Char) -> Char? {
   if c is ' '..='~' { return c }
   if c.is_space() or c == '\u{2800}' { return ' ' }  // That's a Braille cell with no dots.
 
-  // Hyphens, dashes and the minus sign.
-  if c is '\u{2010}'..='\u{2015}' | '\u{2212}' { return '-' }
-  if c is '\u{2018}' | '\u{2019}' { return '\'' }  // Curly apostrophes.
-  if unicode.is_default_ignorable(c) or unicode.category(c) is :control | :format { return none }
-  c
+  // Unicode doesn't class the hyphen bullet, the swung dash or the minus signs with the dashes.
+  if c is '\u{2043}' | '\u{2053}' | '\u{207b}' | '\u{208b}' | '\u{2212}' { return '-' }
+  if c is '\u{2018}'..='\u{201b}' | '\u{2bc}' { return '\'' }  // Curly apostrophes.
+  if c is '\u{201c}'..='\u{201f}' { return '"' }               // Curly quotes.
+  if unicode.is_default_ignorable(c) { return none }
+
+  match unicode.category(c) {
+    :control | :format => none
+    :dash_punctuation => '-'
+    else => c
+  }
 }
