@@ -72,6 +72,17 @@ test "a burial holds a plot that was typed with another dash, or at full width" 
   })
 }
 
+test "plots that differ only in look-alike letters are refused" with scenarios {
+  alike = each("\u{410}-1", "\u{391}-1")  // A Cyrillic A, and a Greek one.
+  input =
+    header + "A-1,1990-01-01,lease,5\n{alike},2020-01-01,lease,5\n{alike},2020-01-01,burial,20"
+  stderr = "tenure: line 3: plot {alike}: it could be A-1 on line 2, typed with other letters: "
+    + "copy one name over the other, or make them plainly different\n"
+  with_tool(() => {
+    expect run_command("- --on 2027-01-06", input: input) == CommandResult { exit_code: 1, stderr }
+  })
+}
+
 test "the day defaults to today, in the clerk's time zone" with scenarios {
   (zone_rule, offset) = each(("EAST-14", 14h), ("WEST12", -12h))
   with_tool(() => {
