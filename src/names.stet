@@ -24,6 +24,44 @@ pub fn key(name: Str) -> Text {
   unicode.name_key(plain)
 }
 
+// Two plots with the same likeness may be one, typed on two keyboards. It depends on the key alone,
+// so `α1` is like `A1`, because it's also spelled with a capital alpha.
+pub fn likeness(name: Str) -> Text {
+  name_key = key(name)
+  if name_key.is_ascii() { return name_key }
+
+  var likeness = ""
+  for c in unicode.nfd(name_key).chars { likeness.push_char(twin(c)) }
+  likeness
+}
+
+// Each row has small letters whose capitals print alike: Greek, then Cyrillic, and their Latin
+// twin.
+table twin(letter: Char) -> Char {
+  'α' or 'а' => 'a'
+  'β' or 'в' => 'b'
+  'с'        => 'c'
+  'ε' or 'е' => 'e'
+  'η' or 'н' => 'h'
+  'ι' or 'і' => 'i'
+  'ј'        => 'j'
+  'κ' or 'к' => 'k'
+  'μ' or 'м' => 'm'
+  'ν'        => 'n'
+  'ο' or 'о' => 'o'
+  'ρ' or 'р' => 'p'
+  'ѕ'        => 's'
+  'τ' or 'т' => 't'
+  'χ' or 'х' => 'x'
+  'υ' or 'у' => 'y'
+  'ζ'        => 'z'
+  'γ'        => 'г'  // These three have no Latin twin.
+  'π'        => 'п'
+  'φ'        => 'ф'
+  'ー'       => '-'  // A Japanese keyboard's hyphen key types this vowel mark.
+  else       => letter
+}
+
 // Returns true if there's nothing to see in the name.
 pub fn is_missing(name: Str) -> Bool { name.chars.all(c => (looks_like(c) else ' ') == ' ') }
 

@@ -107,3 +107,36 @@ test "a name's key is its plain words, however it's disguised" (pieces: List<(Pi
 test "an invisible character changes no key" (name: Text) {
   expect key(name + "\u{200b}") == key(name)
 }
+
+// Capitals that print alike are in the same column. A dot marks a gap.
+const twins: List<Text> = [
+  "ABCEHIJKMNOPSTXYZ...Ë",
+  "ΑΒ.ΕΗΙ.ΚΜΝΟΡ.ΤΧΥΖΓΠΦ.",
+  "АВСЕНІЈКМ.ОРЅТХУ.ГПФЁ",
+]
+
+test "letters are alike just when their capitals print alike" {
+  (first, second) = (twins[each(0..3)], twins[each(0..3)])
+  for i, a in first.char_list() {
+    for j, b in second.char_list() {
+      if a == '.' or b == '.' { continue }
+      expect (likeness("Row {a}-1") == likeness("Row {b}-1")) == (i == j)
+      expect (likeness("{a}") == likeness(unicode.lower("{b}"))) == (i == j)
+    }
+  }
+}
+
+test "a Japanese keyboard's long vowel mark is like a hyphen" {
+  expect likeness(each("Ａー１", "Aｰ1")) == likeness("A-1")
+}
+
+test "a cemetery can use every letter of its alphabet" {
+  alphabet = each(
+    "ABCDEFGHIJKLMNOPQRSTUVWXYZÅÄÖ0123456789",
+    "ΑΒΓΔΕΖΗΘΙΚΛΜΝΞΟΠΡΣΤΥΦΧΨΩ",
+    "АБВГҐДЂЕЁЄЖЗЅИІЇЙЈКЛЉМНЊОПРСТЋУЎФХЦЧЏШЩЪЫЬЭЮЯ",
+    "ABCÇDEFGĞHIİJKLMNOÖPRSŞTUÜVYZ",
+  ).char_list()
+  (before, after) = each(("", ""), ("", "1"), ("Blok ", "-1"))
+  expect Set.of(alphabet.map(letter => likeness("{before}{letter}{after}"))).size == alphabet.size
+}

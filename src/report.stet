@@ -26,7 +26,8 @@ pub fn standings(entries: [Entry], day: Date) -> List<Standing> {
     every standing in result { is_right(standing, entries, day) }
   }
 
-  // No plot is shown as lapsed while anyone who's buried under its name is resting.
+  // No plot is shown as lapsed while anyone who's buried under its name, or under one that looks
+  // like it, is resting.
   claim if succeeds {
     every standing in result { respects_rest(standing, entries, day) }
   }
@@ -112,6 +113,8 @@ pub proof fn order_is_ignored(a: [Entry], b: [Entry], day: Date, of_a: Standing,
 
 spec fn is_same_plot(a: Str, b: Str) -> Bool { names.key(a) == names.key(b) }
 
+spec fn is_alike(a: Str, b: Str) -> Bool { names.likeness(a) == names.likeness(b) }
+
 spec fn rows_of(plot: Str, entries: [Entry]) -> List<Entry> {
   entries.filter(entry => names.key(entry.plot) == names.key(plot))
 }
@@ -140,7 +143,7 @@ spec fn is_right(standing: Standing, entries: [Entry], day: Date) -> Bool {
 spec fn respects_rest(standing: Standing, entries: [Entry], day: Date) -> Bool {
   opaque
   every entry in entries {
-    if names.key(entry.plot) == names.key(standing.plot) {
+    if is_same_plot(entry.plot, standing.plot) or is_alike(entry.plot, standing.plot) {
       not (standing.has_lapsed and tenure.is_resting(entry.event, day))
     }
   }
