@@ -6,7 +6,8 @@
 - **Do events after the given day count?** We say yes, so a plot with a burial booked for next week isn't shown as lapsed. The report for a past day is therefore what's known now, and not what was known then.
 - **Which comes first, a burial or a renewal on the same day?** We take the burial first, so that the rest period doesn't swallow years that the family has just bought. This never gives an earlier date than the other order.
 - **What if a plot has burials but no lease?** We refuse the file. The likeliest cause is a mistyped plot name, which would leave the real plot looking free.
-- **Are look-alike letters from different alphabets the same plot?** We say no, so a Latin `A1` and a Greek or Cyrillic one are different plots, as are `O1` and `01`. A cemetery may really use both. If each has a lease, a burial under one doesn't hold the other.
+- **May a cemetery have both a Latin `A1` and a Greek or Cyrillic one?** We say no, and refuse the file, since the clerk can't tell them apart and one grave typed both ways could be shown as lapsed. A cemetery that really has both must rename one.
+- **Should names that differ visibly, but only a little, be refused too?** We say no, so `O1` and `01`, `07` and `7`, `A-1` and `A1`, and `Allée` and `ALLEE` are different plots. If one grave has a lease under each, a burial under one doesn't hold the other, which may be shown as lapsed.
 
 ## Rules that must always hold
 1. A plot is never reported as lapsed while anyone in it is within a rest period.
@@ -19,6 +20,7 @@
 
 ## Other rules
 - Plot names match whatever their capitals, the spaces around them, or the way an accent was typed. Invisible characters are ignored, any run of spaces of any kind is one space, any dash is a hyphen, and a curly apostrophe or quote is a straight one. Full-width `Ａ１` is `A1`, and the numeral `Ⅳ` is `IV`. `A-1`, `A 1` and `A1` are different plots.
+- Two plots are refused if their names differ only in Latin, Greek or Cyrillic letters whose capitals print alike, or in the Japanese `ー` for a hyphen. That includes `α1` beside `A1`.
 - A name with nothing visible in it is refused.
 - Plots are listed in the order, and with the spelling, of their first rows.
 - "Set by" names the last event that moved the expiry date. A rest period that ends on the same day as the lease doesn't move it. Events on one day take effect as leases, burials and then renewals, each in the order of their rows.
@@ -31,4 +33,4 @@
 - Blank rows are skipped, even above the headings. A row is blank if its cells, however many, hold only spaces.
 - Headings and events may have capitals.
 - A cell can't hold a line break, even in quotes, since two stray quotes could otherwise hide the rows between them.
-- Mistakes in a plot's history are listed once every row can be read. A row that isn't valid CSV is the last one that's checked.
+- Mistakes in a plot's history are listed once every row can be read and no names look alike. A row that isn't valid CSV is the last one that's checked.

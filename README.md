@@ -33,18 +33,18 @@ It's UTF-8 text with commas between the cells, and one line for each event. Rows
 
 A plot is still held on its expiry date, and has lapsed from the next day. **February 28 stands in for February 29** outside leap years. Every event counts, even one that's dated after `--on`.
 
-If the file has mistakes, they're listed by line and no plot is reported. NOTES.md has the finer rules.
+If the file has mistakes, they're listed by line and no plot is reported. One such mistake is two plots whose names look alike, such as a Latin and a Cyrillic `A-1`. NOTES.md has the finer rules.
 
 ## What's proved
 **Reading the file.** If a file is accepted, each row below the headings that isn't blank has become exactly one event, with the plot, date, kind and years that its cells give. No line is hidden inside another row's quotes.
 
 **The report.** For the events that were read:
 - Every plot is listed exactly once, spelled as in its first row, and no other plot is.
-- A plot isn't marked as lapsed while anyone who's buried in it is within a rest period.
+- A plot isn't marked as lapsed while anyone who's buried under its name, or under one that looks like it, is within a rest period.
 - Each plot's expiry date is exact, and comes from its own events. Each lease and burial promises its own years, plus those of every renewal from its day on, and the plot expires when the last promise runs out. It's marked as lapsed on just the days after that.
 - "Set by" is the event of that plot with which its history first reaches that date.
 - The order of the rows changes no expiry date and no lapse.
-- They're refused if, and only if, some plot has no lease, has a renewal before its first lease, or runs past the year 9999.
+- They're refused if, and only if, two plots' names look alike, or some plot has no lease, has a renewal before its first lease, or runs past the year 9999.
 
 **One plot's date.** For every history that's accepted:
 - Adding a burial never makes the expiry date earlier.
@@ -54,7 +54,7 @@ If the file has mistakes, they're listed by line and no plot is reported. NOTES.
 **The command.** If it exits with 0, other than for `--help`, it has printed the table for that report and nothing else, for the day that `--on` gives, or else today. If a row or a history is refused, it prints nothing to standard output, and exits with 1.
 
 ## Where the proofs stop
-- They take "the same plot" from the program's own rule for names. Which spellings match is only tested.
+- They take "the same plot" and "looks like" from the program's own rules for names, which are only tested. Other slips, such as `01` for `O1`, make a separate plot, and go unnoticed if it has a lease too.
 - They say what an accepted file means. That a well-formed file is accepted is only tested, and so are line numbers, both in "Set by" and in messages.
 - They end at each plot's answers. Writing those into the table's columns, and the order of its plots, are only tested.
 - They rely on Stet's libraries for CSV, dates and Unicode, which also decide what counts as a space or a capital.

@@ -10,7 +10,9 @@ pub data Standing { plot: Text, expiry: Expiry, has_lapsed: Bool }
 // Plots keep the order, and the spelling, of their first rows. "a1" and "A1" are one plot, or a
 // burial under one spelling wouldn't protect the other.
 pub fn standings(entries: [Entry], day: Date) -> List<Standing> {
-  claim succeeds == every entry in entries { tenure.is_valid(history_of(entry.plot, entries)) }
+  claim succeeds
+    == (can_tell_apart(entries)
+      and every entry in entries { tenure.is_valid(history_of(entry.plot, entries)) })
 
   // Every plot is listed, and only once.
   claim if succeeds {
@@ -31,6 +33,8 @@ pub fn standings(entries: [Entry], day: Date) -> List<Standing> {
   claim if succeeds {
     every standing in result { respects_rest(standing, entries, day) }
   }
+
+  check_look_alikes(entries)
 
   var found = List<Standing>(), mistakes = List<Mistake>()
   groups = entries.group_by(entry => names.key(entry.plot))
@@ -75,6 +79,39 @@ pub fn standings(entries: [Entry], day: Date) -> List<Standing> {
   found
 }
 
+// Names that look alike may be one plot or two. Parting one plot could free a grave too soon, and
+// joining two would lose one and give its renewals to the other, so the clerk has to say which.
+fn check_look_alikes(entries: [Entry]) {
+  claim succeeds == can_tell_apart(entries)
+
+  var mistakes = List<Mistake>()
+  groups = entries.group_by(entry => names.likeness(entry.plot))
+  for likeness, rows in groups {
+    invariant if mistakes.is_empty() {
+      every a in entries {
+        _rest.has(names.likeness(a.plot)) or every b in entries {
+          if is_alike(a.plot, b.plot) { is_same_plot(a.plot, b.plot) }
+        }
+      }
+    } else {
+      not can_tell_apart(entries)
+    }
+
+    prove rows == entries.filter(entry => names.likeness(entry.plot) == likeness)
+
+    first = rows[0]
+    key = names.key(first.plot)
+    other = rows.first_where(row => names.key(row.plot) != key) else continue
+    mistakes.push(Mistake {
+      line: other.event.line,
+      message: "plot {other.plot}: it could be {first.plot} on line {first.event.line}, typed with "
+        + "other letters: copy one name over the other, or make them plainly different",
+    })
+  }
+
+  if not mistakes.is_empty() { fail InvalidFile { mistakes } }
+}
+
 fn standing_of(rows: [Entry], day: Date) -> Standing {
   require not rows.is_empty()
   claim succeeds == tenure.is_valid(rows.map(row => row.event))
@@ -114,6 +151,14 @@ pub proof fn order_is_ignored(a: [Entry], b: [Entry], day: Date, of_a: Standing,
 spec fn is_same_plot(a: Str, b: Str) -> Bool { names.key(a) == names.key(b) }
 
 spec fn is_alike(a: Str, b: Str) -> Bool { names.likeness(a) == names.likeness(b) }
+
+spec fn can_tell_apart(entries: [Entry]) -> Bool {
+  every a in entries {
+    every b in entries {
+      if is_alike(a.plot, b.plot) { is_same_plot(a.plot, b.plot) }
+    }
+  }
+}
 
 spec fn rows_of(plot: Str, entries: [Entry]) -> List<Entry> {
   entries.filter(entry => names.key(entry.plot) == names.key(plot))
