@@ -83,6 +83,19 @@ test "plots that differ only in look-alike letters are refused" with scenarios {
   })
 }
 
+test "plots that differ only in Turkish or Greek capitals are refused" with scenarios {
+  (name, capitals) =
+    each(("Işık 1", "IŞIK 1"), ("Şehitlik 1", "ŞEHİTLİK 1"), ("Τομέας 1", "ΤΟΜΕΑΣ 1"))
+  input = header
+    + "{name},1990-01-01,lease,5\n{capitals},2020-01-01,lease,5\n{capitals},2020-01-01,burial,20"
+  stderr =
+    "tenure: line 3: plot {capitals}: it could be {name} on line 2, typed with other letters: "
+      + "copy one name over the other, or make them plainly different\n"
+  with_tool(() => {
+    expect run_command("- --on 2027-01-06", input: input) == CommandResult { exit_code: 1, stderr }
+  })
+}
+
 test "the day defaults to today, in the clerk's time zone" with scenarios {
   (zone_rule, offset) = each(("EAST-14", 14h), ("WEST12", -12h))
   with_tool(() => {
