@@ -140,3 +140,29 @@ test "a cemetery can use every letter of its alphabet" {
   (before, after) = each(("", ""), ("", "1"), ("Blok ", "-1"))
   expect Set.of(alphabet.map(letter => likeness("{before}{letter}{after}"))).size == alphabet.size
 }
+
+// These languages write some capitals in their own way.
+table Letter     | small: Str | capital: Str {
+  plain          | "k"        | "K"
+  sharp_s        | "ß"        | "SS"
+  turkish_dotted | "i"        | "İ"
+  turkish_bare   | "ı"        | "I"
+  turkish_s      | "ş"        | "Ş"
+  greek_accented | "έ"        | "Ε"
+  greek_iota     | "ί"        | "Ι"
+  greek_two_dots | "ΐ"        | "Ϊ"
+  greek_final_s  | "ς"        | "Σ"
+  cyrillic       | "й"        | "Й"
+}
+
+test "a word in capitals is like the same word in small letters" (
+  first: Letter,
+  rest: List<Letter>,
+  last: Letter,
+) {
+  word = [first] + rest + [last]
+  (before, after) = each(("", ""), ("Ada ", "-1"))
+  small = word.map(letter => letter.small).join("")
+  capitals = word.map(letter => letter.capital).join("")
+  expect likeness("{before}{capitals}{after}") == likeness("{before}{small}{after}")
+}
