@@ -24,15 +24,35 @@ pub fn key(name: Str) -> Text {
   unicode.name_key(plain)
 }
 
-// Two plots with the same likeness may be one, typed on two keyboards. It depends on the key alone,
+// Two plots with the same likeness may be one, typed in two ways. It depends on the key alone,
 // so `α1` is like `A1`, because it's also spelled with a capital alpha.
 pub fn likeness(name: Str) -> Text {
   name_key = key(name)
   if name_key.is_ascii() { return name_key }
 
   var likeness = ""
-  for c in unicode.nfd(name_key).chars { likeness.push_char(twin(c)) }
+  decomposed = unicode.nfd(name_key)
+  letters = unicode.graphemes(decomposed).list()
+  for at, letter in letters {
+    // A letter that stands alone is left as it is, since a Turkish cemetery may have blocks I and
+    // İ.
+    is_in_word = is_letter(letters.get(at - 1)) or is_letter(letters.get(at + 1))
+    plain = if is_in_word { as_in_either_case(letter) } else { letter }
+    for c in plain.chars { likeness.push_char(twin(c)) }
+  }
+
   likeness
+}
+
+fn is_letter(grapheme: Str?) -> Bool {
+  grapheme is some(text) and text.chars.any(c => unicode.is_letter(c))
+}
+
+// Drops what capitals can change: the dot of a Turkish i, and the accents of a Greek letter.
+fn as_in_either_case(letter: Str) -> Str {
+  if letter == "ı" or letter == "i\u{307}" { return "i" }
+  (bare, _) = unicode.split_prefix_where(letter, c => unicode.script(c) is :greek)
+  if bare.is_empty() { letter } else { bare }
 }
 
 // Each row has small letters whose capitals print alike: Greek, then Cyrillic, and their Latin
