@@ -78,6 +78,12 @@ test "the headings are required" {
   expect mistakes("plot,date,event,years,Years\n") == ["1: two columns have the same name"]
 }
 
+test "columns that aren't read may share a heading" {
+  event = Event { date: date("2000-01-01"), kind: :lease, years: 5, line: 2 }
+  expect read("plot,date,event,years,Name,name\nA,2000-01-01,lease,5,Ann Ng,Maria Rossi")
+    == [Entry { plot: "A", event }]
+}
+
 test "stray quotes can't hide a burial" {
   expect mistakes("plot,date,event,years,name\nA,2000-01-01,lease,5,\"\nA,2001-01-01,burial,30,\"")
     == ["2: a quote isn't closed on this line"]
