@@ -31,6 +31,10 @@ spec fn is_header(row: [List<u8>], columns: Columns) -> Bool {
     and heading(row[columns.years]) == "years"
 }
 
+spec fn has_one_column(cells: [Text], name: Str) -> Bool {
+  cells.count(cell => unicode.name_key(cell) == name) == 1
+}
+
 spec fn says(row: [List<u8>], columns: Columns, entry: Entry) -> Bool {
   opaque
   row.size == columns.count

@@ -88,6 +88,14 @@ fn is_blank(cells: [Text]) -> Bool {
 fn read_header(cells: [Text], line: Size) -> Columns {
   claim if succeeds { is_header(as_bytes(cells), result) }
 
+  // No other column can get the headings refused.
+  claim succeeds
+    == (is_one_line(as_bytes(cells))
+      and has_one_column(cells, "plot")
+      and has_one_column(cells, "date")
+      and has_one_column(cells, "event")
+      and has_one_column(cells, "years"))
+
   check_one_line(cells, line)
 
   headings = cells.map(cell => unicode.name_key(cell))
