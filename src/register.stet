@@ -99,16 +99,18 @@ fn read_header(cells: [Text], line: Size) -> Columns {
   check_one_line(cells, line)
 
   headings = cells.map(cell => unicode.name_key(cell))
-  named = headings.filter(heading => not heading.is_empty())
-  if Set.of(named).size < named.size { fail csv_mistake(:duplicate_column, line) }
-
   Columns {
-    plot: headings.find("plot") else fail missing_column("plot", line),
-    date: headings.find("date") else fail missing_column("date", line),
-    event: headings.find("event") else fail missing_column("event", line),
-    years: headings.find("years") else fail missing_column("years", line),
+    plot: find_column(headings, "plot", line),
+    date: find_column(headings, "date", line),
+    event: find_column(headings, "event", line),
+    years: find_column(headings, "years", line),
     count: cells.size,
   }
+}
+
+fn find_column(headings: [Text], name: Str, line: Size) -> Size {
+  if headings.count(heading => heading == name) > 1 { fail csv_mistake(:duplicate_column, line) }
+  headings.find(name) else fail missing_column(name, line)
 }
 
 fn read_entry(cells: [Text], columns: Columns, line: Size) -> Entry {
