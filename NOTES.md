@@ -8,6 +8,9 @@
 - **What if a plot has burials but no lease?** We refuse the file. The likeliest cause is a mistyped plot name, which would leave the real plot looking free.
 - **May a cemetery have both a Latin `A1` and a Greek or Cyrillic one?** We say no, and refuse the file, since the clerk can't tell them apart and one grave typed both ways could be shown as lapsed. A cemetery that really has both must rename one.
 - **Should names that differ visibly, but only a little, be refused too?** We say no, so `O1` and `01`, `07` and `7`, `A-1` and `A1`, and `Allée` and `ALLEE` are different plots. If one grave has a lease under each, a burial under one doesn't hold the other, which may be shown as lapsed.
+- **Should a file end with a line break, to show that it's whole?** We say no, since many editors leave it out. So a file that's cut short is read as far as it goes, and a last rest period of `20` that's cut to `2` can leave its plot shown as lapsed.
+- **Is there an earliest believable date?** We say no, as SPEC.md gives none. A burial that's mistyped as `1020` for `2020` is accepted, and holds nothing.
+- **Should a note be allowed to run over several lines?** We say no, and refuse a line break in any cell, even in quotes, since two stray quotes could otherwise hide the rows between them. A spreadsheet with such notes has to be mended first.
 
 ## Rules that must always hold
 1. A plot is never reported as lapsed while anyone in it is within a rest period.
@@ -31,6 +34,5 @@
 - A length may be 0, but not blank.
 - Two identical renewal rows are two renewals.
 - Blank rows are skipped, even above the headings. A row is blank if its cells, however many, hold only spaces.
-- Headings and events may have capitals.
-- A cell can't hold a line break, even in quotes, since two stray quotes could otherwise hide the rows between them.
-- Mistakes in a plot's history are listed once every row can be read and no names look alike. A row that isn't valid CSV is the last one that's checked.
+- Headings and events may have capitals. Only the four headings that are read may not be repeated.
+- Mistakes in a plot's history are listed once every row can be read and no names look alike. A row that isn't valid CSV, or has too few or too many cells, is the last one that's checked.
