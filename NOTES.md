@@ -22,7 +22,7 @@
 7. Each plot is listed once, with the date and the "Set by" of its own events, and is marked as lapsed on just the days after that date.
 
 ## Other rules
-- Plot names match whatever their capitals (apart from the Turkish and Greek ones below), the spaces around them, or the way an accent was typed. Invisible characters are ignored, any run of spaces of any kind is one space, any dash is a hyphen, and a curly apostrophe or quote is a straight one. Full-width `Ａ１` is `A1`, and the numeral `Ⅳ` is `IV`. `A-1`, `A 1` and `A1` are different plots.
+- Plot names match whatever their capitals (apart from the Turkish and Greek ones below), the spaces around them, or the way an accent was typed. Invisible characters are ignored (even a soft hyphen, which some terminals show), any run of spaces of any kind is one space, any dash is a hyphen, and a curly apostrophe or quote is a straight one. Full-width `Ａ１` is `A1`, and the numeral `Ⅳ` is `IV`. `A-1`, `A 1` and `A1` are different plots.
 - Two plots are refused if their names differ only in Latin, Greek or Cyrillic letters whose capitals print alike, or in the Japanese `ー` for a hyphen. That includes `α1` beside `A1`. So are words that differ only in the dot of an i or in Greek accents, as `Işık` and `IŞIK` or `Τομέας` and `ΤΟΜΕΑΣ` do. A lone `I` and `İ` are different plots, and a lone `i` goes with `I`.
 - A name with nothing visible in it is refused.
 - Plots are listed in the order, and with the spelling, of their first rows.

@@ -44,7 +44,7 @@ If the file has mistakes, they're listed by line and no plot is reported. One su
 - Each plot's expiry date is exact, and comes from its own events. Each lease and burial promises its own years, plus those of every renewal from its day on, and the plot expires when the last promise runs out. It's marked as lapsed on just the days after that.
 - "Set by" is the event of that plot with which its history first reaches that date.
 - The order of the rows changes no expiry date and no lapse.
-- They're refused if, and only if, two plots' names look alike, or some plot has no lease, has a renewal before its first lease, or runs past the year 9999.
+- The report is refused if, and only if, two plots' names look alike, or some plot has no lease, has a renewal before its first lease, or runs past the year 9999.
 
 **One plot's date.** For every history that's accepted:
 - Adding a burial never makes the expiry date earlier.

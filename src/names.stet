@@ -1,4 +1,4 @@
-// Which spellings of a name are the same plot.
+// Which spellings of a name are the same plot, and which are too alike to be different ones.
 import unicode
 
 // Two spellings are one plot if they have the same key. The clerk can't see how `Row 1` differs
@@ -34,8 +34,7 @@ pub fn likeness(name: Str) -> Text {
   decomposed = unicode.nfd(name_key)
   letters = unicode.graphemes(decomposed).list()
   for at, letter in letters {
-    // A letter that stands alone is left as it is, since a Turkish cemetery may have blocks I and
-    // İ.
+    // A lone letter keeps its marks, since a Turkish cemetery may have blocks I and İ.
     is_in_word = is_letter(letters.get(at - 1)) or is_letter(letters.get(at + 1))
     plain = if is_in_word { as_in_either_case(letter) } else { letter }
     for c in plain.chars { likeness.push_char(twin(c)) }
@@ -55,8 +54,7 @@ fn as_in_either_case(letter: Str) -> Str {
   if bare.is_empty() { letter } else { bare }
 }
 
-// Each row has small letters whose capitals print alike: Greek, then Cyrillic, and their Latin
-// twin.
+// Takes a small Greek or Cyrillic letter to the Latin one whose capital prints the same.
 table twin(letter: Char) -> Char {
   'α' or 'а' => 'a'
   'β' or 'в' => 'b'

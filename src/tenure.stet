@@ -79,8 +79,8 @@ fn replay(events: History) -> Expiry {
   for at in 1..events.size {
     // The date is first reached with the event at `moved_at`.
     invariant 0 <= moved_at < at and events[moved_at] == current.set_by
-    invariant reaches(events[..moved_at + 1], current.date())
-    invariant not reaches(events[..moved_at], current.date())
+    invariant reaches(events[..moved_at + 1], current.date())  // It's enough.
+    invariant not reaches(events[..moved_at], current.date())  // Those before it aren't.
 
     invariant keeps_every_promise(events[..at], current.end)
     invariant is_promised(events[..at], current.end)
