@@ -1,16 +1,7 @@
 # Notes
 
 ## Open questions
-- **Should short renewals equal one long one even with a burial between them?** SPEC.md gives no condition, but we say no. A rest period that outlasts the lease also covers the years that were bought before the burial, so the long renewal itself ends on different dates before and after it. With a 25-year lease from 2000 and a 30-year rest from 2010, 7 years bought in 2005 end in 2040, and in 2015 they end in 2047. Buying 3 in 2005 and 4 in 2015 ends in 2044. A new lease between them acts the same way.
-- **Is a lease still held on its expiry date?** We say yes. It expires on an anniversary, and has lapsed from the next day. A rest period includes its last anniversary in the same way.
-- **Do events after the given day count?** We say yes, so a plot with a burial booked for next week isn't shown as lapsed. The report for a past day is therefore what's known now, and not what was known then.
-- **Which comes first, a burial or a renewal on the same day?** We take the burial first, so that the rest period doesn't swallow years that the family has just bought. This never gives an earlier date than the other order.
-- **What if a plot has burials but no lease?** We refuse the file. The likeliest cause is a mistyped plot name, which would leave the real plot looking free.
-- **May a cemetery have both a Latin `A1` and a Greek or Cyrillic one?** We say no, and refuse the file, since the clerk can't tell them apart and one grave typed both ways could be shown as lapsed. A cemetery that really has both must rename one.
-- **Should names that differ visibly, but only a little, be refused too?** We say no, so `O1` and `01`, `07` and `7`, `A-1` and `A1`, and `Allée` and `ALLEE` are different plots. If one grave has a lease under each, a burial under one doesn't hold the other, which may be shown as lapsed.
-- **Should a file end with a line break, to show that it's whole?** We say no, since many editors leave it out. So a file that's cut short is read as far as it goes, and a last rest period of `20` that's cut to `2` can leave its plot shown as lapsed.
-- **Is there an earliest believable date?** We say no, as SPEC.md gives none. A burial that's mistyped as `1020` for `2020` is accepted, and holds nothing.
-- **Should a note be allowed to run over several lines?** We say no, and refuse a line break in any cell, even in quotes, since two stray quotes could otherwise hide the rows between them. A spreadsheet with such notes has to be mended first.
+None.
 
 ## Rules that must always hold
 1. A plot is never reported as lapsed while anyone in it is within a rest period.
@@ -20,8 +11,24 @@
 5. The order of the file's rows doesn't change any expiry date.
 6. No row is passed over unread: each one below the headings that isn't blank is exactly one event. If any row can't be understood, no plot is reported, since that row might be a burial.
 7. Each plot is listed once, with the date and the "Set by" of its own events, and is marked as lapsed on just the days after that date.
+8. A statement's expiry date, "Set by" and lapse are those that the report would give if the plans were in the file.
+9. The years quoted for `--until` are enough, and one fewer would not be.
+10. Down a statement the expiry date never goes back, and it ends no earlier than "Rest ends".
 
 ## Other rules
+### Settled by the owner
+- Short renewals needn't equal one long one if a burial or a new lease comes between them, since a rest period that outlasts the lease also covers the years that were bought before it. With a 25-year lease from 2000 and a 30-year rest from 2010, 7 years bought in 2005 end in 2040, and in 2015 they end in 2047. Buying 3 in 2005 and 4 in 2015 ends in 2044.
+- A lease is still held on its expiry date, and has lapsed from the next day. A rest period includes its last anniversary in the same way.
+- Events after the given day count, so a plot with a burial booked for next week isn't shown as lapsed. The answer for a past day is what's known now, and not what was known then.
+- A burial comes before a renewal on the same day, so that the rest period doesn't swallow years that the family has just bought.
+- A file is refused if a plot has burials but no lease. The likeliest cause is a mistyped name, which would leave the real plot looking free.
+- A file is refused if it has both a Latin `A1` and a Greek or Cyrillic one. A cemetery that really has both must rename one.
+- Names that differ visibly, however little, are different plots, as `O1` and `01`, `07` and `7`, `A-1` and `A1`, and `Allée` and `ALLEE` are. If one grave has a lease under each, a burial under one doesn't hold the other.
+- A file needn't end with a line break, so one that's cut short is read as far as it goes.
+- There's no earliest believable date. A burial that's mistyped as `1020` for `2020` is accepted, and holds nothing.
+- A line break in any cell is refused, even in quotes, since two stray quotes could otherwise hide the rows between them.
+
+### The file and the report
 - Plot names match whatever their capitals (apart from the Turkish and Greek ones below), the spaces around them, or the way an accent was typed. Invisible characters are ignored (even a soft hyphen, which some terminals show), any run of spaces of any kind is one space, any dash is a hyphen, and a curly apostrophe or quote is a straight one. Full-width `Ａ１` is `A1`, and the numeral `Ⅳ` is `IV`. `A-1`, `A 1` and `A1` are different plots.
 - Two plots are refused if their names differ only in Latin, Greek or Cyrillic letters whose capitals print alike, or in the Japanese `ー` for a hyphen. That includes `α1` beside `A1`. So are words that differ only in the dot of an i or in Greek accents, as `Işık` and `IŞIK` or `Τομέας` and `ΤΟΜΕΑΣ` do. A lone `I` and `İ` are different plots, and a lone `i` goes with `I`.
 - A name with nothing visible in it is refused.
@@ -36,3 +43,11 @@
 - Blank rows are skipped, even above the headings. A row is blank if its cells, however many, hold only spaces.
 - Headings and events may have capitals. Only the four headings that are read may not be repeated.
 - Mistakes in a plot's history are listed once every row can be read and no names look alike. A row that isn't valid CSV, or has too few or too many cells, is the last one that's checked.
+
+### Statements
+- `--plot` matches a name by the rules above, so one that only looks like a plot's, such as a Cyrillic `A-1` for a Latin one, matches nothing. A plan can't create a plot.
+- Events of one kind on one day are listed in the order of their rows, and then of the plans. That order can change the dates and notes beside them, but not the date that they end on.
+- A burial's note and `--until` count years as a renewal would, so a term from February 29 returns to that day. A burial that ends on February 28, 2028 adds `2y 365d` to such a term that ends in 2025.
+- A plan's three cells are read as a row's are, so they may have spaces, quotes and capitals, but no line break. They're always in the order DATE,EVENT,YEARS, whatever the file's columns are.
+- Plans are judged together, so a planned lease can make way for a planned renewal that's given before it. They can't mend a mistake in the file.
+- If several things are wrong, a malformed option is reported first, then mistakes in the file, an unknown name, a refused plan and an `--until` that's out of reach.
