@@ -35,6 +35,8 @@ A plot is still held on its expiry date, and has lapsed from the next day. **Feb
 
 If the file has mistakes, they're listed by line and no plot is reported. One such mistake is two plots whose names look alike, such as a Latin and a Cyrillic `A-1`. NOTES.md has the finer rules.
 
+**A mistyped year, or a file that's cut short, can go unnoticed.** A burial that's dated `1020` for `2020` is accepted, and so is a file that has lost its last rows, or whose last `20` was cut to `2`. Either can show a plot as lapsed while someone in it is still within a rest period, so check the records before a grave is disturbed.
+
 ## What's proved
 **Reading the file.** If a file is accepted, each row below the headings that isn't blank has become exactly one event, with the plot, date, kind and years that its cells give. No line is hidden inside another row's quotes.
 
