@@ -14,6 +14,9 @@ pub data Event { date: Date, kind: Kind, years: Years, line: Int }
 // `set_by` is the last event that moved the expiry date.
 pub data Expiry { end: Anniversary, set_by: Event }
 
+// An event, and the expiry once it has taken effect.
+pub data Step { event: Event, expiry: Expiry }
+
 pub table Flaw      | message: Str {
   no_lease          | "it has no lease, so check how its name is spelled"
   renewal_too_early | "this renewal is dated before its first lease"
@@ -56,12 +59,31 @@ pub fn expiry(history: History) -> Expiry {
 
   check_lease(history)
 
-  events: History = history.sorted_by(event => (event.date, Int(event.kind), event.line))
+  events = in_order(history)
   prove events[0].kind is not :renewal  // No renewal comes before the first lease.
   proof promises_ignore_order(events, history)
   found = replay(events)
   proof set_by_ignores_order(events, history, found)
   found
+}
+
+// Every event, in the order that they take effect, with the expiry so far.
+pub fn timeline(history: History) -> List<Step> {
+  check_lease(history)
+
+  events = in_order(history)
+  var current = Expiry.starting_with(events[0])
+  var steps: List<Step> = [Step { event: events[0], expiry: current }]
+  for at in 1..events.size {
+    current = current.after(events[at])
+    steps.push(Step { event: events[at], expiry: current })
+  }
+
+  steps
+}
+
+fn in_order(history: History) -> History {
+  history.sorted_by(event => (event.date, Int(event.kind), event.line))
 }
 
 fn replay(events: History) -> Expiry {
@@ -73,8 +95,7 @@ fn replay(events: History) -> Expiry {
 
   claim if succeeds { is_set_by(events, result) }
 
-  first = events[0]
-  var current = Expiry { end: first.counted_from(Anniversary.of(first.date)), set_by: first }
+  var current = Expiry.starting_with(events[0])
   spec var moved_at = 0
   for at in 1..events.size {
     // The date is first reached with the event at `moved_at`.
@@ -108,6 +129,10 @@ fn check_lease(history: History) {
       fail InvalidHistory { line: event.line, flaw: :renewal_too_early }
     }
   }
+}
+
+fn Expiry.starting_with(first: Event) -> Expiry {
+  Expiry { end: first.counted_from(Anniversary.of(first.date)), set_by: first }
 }
 
 fn Expiry.after(self, event: Event) -> Expiry {

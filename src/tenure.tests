@@ -120,3 +120,22 @@ test "a history that makes no sense is refused" {
     flaw: :past_calendar,
   }
 }
+
+test "a timeline has every event in the order that it takes effect, with the expiry so far" {
+  steps = timeline(history([
+    "renewal 2010-03-04 5",
+    "burial 2010-03-04 20",
+    "lease 2000-06-01 25",
+    "burial 2000-05-28 10",
+    "burial 2010-03-04 1",
+  ]))
+  expect steps.map(step => "{step.event.line}: {step.expiry.date()}")
+    == ["4: 2010-05-28", "3: 2025-06-01", "2: 2030-03-04", "5: 2030-03-04", "1: 2035-03-04"]
+}
+
+test "a history that's refused has no timeline" {
+  expect timeline(history(["lease 2000-06-01 25", "renewal 2000-05-31 5"])) fails InvalidHistory {
+    line: 2,
+    flaw: :renewal_too_early,
+  }
+}
