@@ -7,6 +7,7 @@ import time { Date }
 import zone
 import ./register
 import ./report
+import ./statement
 
 // Lists when each cemetery plot's lease expires, what set that date, and whether it has lapsed.
 // FILE is CSV with the headings plot,date,event,years. An event is a lease, a renewal or a burial,
@@ -14,9 +15,10 @@ import ./report
 data Options {
   file: cli.FileOrDash,  // the plot histories, or - for standard input
   on: Date?,             // the day to check for lapses (default: today)
+  plot: cli.AnyText?,    // print this plot's statement, event by event, in place of the report
 }
 
-Options is cli.Cli { file as "FILE", on as "--on DATE" }
+Options is cli.Cli { file as "FILE", on as "--on DATE", plot as "--plot NAME" }
 
 fn today() -> Date { zone.local(system.time_zone()).to_local(Clock.now()).date }
 
@@ -52,7 +54,7 @@ fn main() -> u8 {
     after cli.read<Options> returned _ { report.standings returned _ }
   }
 
-  claim if result == 0 {
+  claim if result == 0 and (every cli.read<Options> returned options { options.plot is none }) {
     every report.standings(_, day) returned plots { io.printed() == report.format(plots, day) }
   }
 
@@ -61,14 +63,25 @@ fn main() -> u8 {
   contents = read_text(options.file) catch e { return complain(2, "{e}") }
   text = contents else return complain(1, "the file isn't UTF-8 text: save it as CSV UTF-8")
 
-  standings = report.standings(register.read(text), day) catch e {
-    for mistake in e.mistakes { _ = complain(1, "line {mistake.line}: {mistake.message}") }
-    return 1
+  output = {
+    entries = register.read(text)
+    standings = report.standings(entries, day)  // A statement needs the whole file checked too.
+    if options.plot is some(name) {
+      statement.format(statement.of(entries, name.text(), day), day)
+    } else {
+      report.format(standings, day)
+    }
+  } catch e {
+    match e {
+      register.InvalidFile(file) => {
+        for mistake in file.mistakes { _ = complain(1, "line {mistake.line}: {mistake.message}") }
+        return 1
+      }
+      statement.Refusal(refusal) => return complain(2, refusal.message)
+    }
   }
 
-  io.with_stdout(add => add(report.format(standings, day))) catch e {
-    return complain(3, "the report is incomplete: {e}")
-  }
+  io.with_stdout(add => add(output)) catch e { return complain(3, "the report is incomplete: {e}") }
 
   0
 }

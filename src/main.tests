@@ -140,3 +140,49 @@ test "a file that can't be read, or a wrong option, is explained" with scenarios
     expect run_command("TZ=Nowhere/Land plots.csv --on 2027-01-06").exit_code == 0
   })
 }
+
+test "--plot prints one plot's statement in place of the report" with scenarios {
+  expected = """
+    Plot A-2
+    Date        Event   Years  From    Expires
+    1990-03-15  lease   25     line 3  2015-03-15
+    2010-11-20  burial  20     line 4  2030-11-20
+    Expires: 2030-11-20
+    Set by: burial on 2010-11-20 (line 4)
+    Rest ends: 2030-11-20
+    Lapsed by 2027-01-06: no
+
+    """
+  name = each("A-2", "a-2", " a\u{2013}2\u{a0}", "\tA-2 ", "Ａ-２")
+  with_tool(() => {
+    expect run_command("plots.csv --on 2027-01-06 --plot '{name}'")
+      == CommandResult { stdout: expected }
+  })
+}
+
+test "a statement spells the plot as the report does" with scenarios {
+  (name, spelled) = each(("-north", "-north"), ("A\u{1b}1", "A\u{fffd}1"), ("A\u{200f}1", "A1"))
+  input = header + "{name},1990-01-01,lease,5"
+  with_tool(() => {
+    expect run_command("-", input: input).stdout.contains("\n{spelled}  ")
+    expect run_command("- --plot '{name}'", input: input).stdout.starts_with("Plot {spelled}\n")
+  })
+}
+
+test "a name that matches no plot is quoted" with scenarios {
+  name = each("A2", "", "\u{410}-2")  // The last has a Cyrillic A.
+  with_tool(() => {
+    expect run_command("plots.csv --on 2027-01-06 --plot '{name}'")
+      == CommandResult { exit_code: 2, stderr: "tenure: no plot is named \"{name}\"\n" }
+  })
+}
+
+test "a mistake in any plot stops a statement, just as it does the report" with scenarios {
+  row = each("A-9,2020-04-04,burial,20", "A-9,2020-04-04,lease,", "\u{410}-1,2020-04-04,lease,5")
+  input = header + "A-1,1995-06-01,lease,30\n{row}"
+  with_tool(() => {
+    stderr = run_command("-", input: input).stderr
+    expect run_command("- --plot {each("A-1", "A-9", "Z")}", input: input)
+      == CommandResult { exit_code: 1, stderr }
+  })
+}

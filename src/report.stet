@@ -112,7 +112,8 @@ fn check_look_alikes(entries: [Entry]) {
   if not mistakes.is_empty() { fail InvalidFile { mistakes } }
 }
 
-fn standing_of(rows: [Entry], day: Date) -> Standing {
+// `rows` are all of one plot's, and no others.
+pub fn standing_of(rows: [Entry], day: Date) -> Standing {
   require not rows.is_empty()
   claim succeeds == tenure.is_valid(rows.map(row => row.event))
   claim if succeeds {

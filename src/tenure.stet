@@ -82,6 +82,12 @@ pub fn timeline(history: History) -> List<Step> {
   steps
 }
 
+// The last day of the rest period that ends latest, or none if there are no burials.
+pub fn rest_ends(history: [Event]) -> Date? {
+  burials = history.filter(event => event.kind is :burial)
+  burials.map(burial => burial.counted_from(Anniversary.of(burial.date)).date()).max()
+}
+
 fn in_order(history: History) -> History {
   history.sorted_by(event => (event.date, Int(event.kind), event.line))
 }

@@ -139,3 +139,10 @@ test "a history that's refused has no timeline" {
     flaw: :renewal_too_early,
   }
 }
+
+test "the rest ends with the period that ends latest, which needn't be the last burial's" {
+  lease = "lease 2000-06-01 50"
+  expect rest_ends(history([lease])) is none
+  expect rest_ends(history([lease, "burial 2004-02-29 21", "burial 2010-01-01 10"]))
+    == date("2025-02-28")
+}
