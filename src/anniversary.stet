@@ -11,6 +11,8 @@ const a_leap_year = 2000
 pub data Anniversary { year: time.Year, month: time.Month, day: time.Day }
   where day <= time.days_in_month(a_leap_year, month)
 
+pub data Span { years: Years, days: Int }
+
 pub fn Anniversary.of(start: Date) -> Anniversary {
   Anniversary { year: start.year, month: start.month, day: start.day }
 }
@@ -31,6 +33,16 @@ pub fn Anniversary.date(self) -> Date {
 
   Date { year: @year, month: @month, day: min(@day, time.days_in_month(@year, @month)) }
 }
+
+// The most whole years that can be added without passing `last`, and the days left over.
+pub fn Anniversary.span_to(self, last: Date) -> Span {
+  require @date() <= last
+
+  year = if @date_in(last.year) <= last { last.year } else { last.year - 1 }
+  Span { years: year - @year, days: last.day_number() - @date_in(year).day_number() }
+}
+
+fn Anniversary.date_in(self, year: time.Year) -> Date { Anniversary { ..self, year }.date() }
 
 // February 29 is after February 28 even in a year when both fall on the same date.
 pub fn Anniversary.is_after(self, other: Anniversary) -> Bool {

@@ -37,3 +37,19 @@ test "February 29 is after its stand-in" {
   expect not stand_in.is_after(leap_day)
   expect not leap_day.is_after(leap_day)
 }
+
+test "a span is whole years, counted as a renewal counts them, and then days" {
+  (month_day, last, years, days) = each(
+    ((3, 15), "2025-03-15", 0, 0),
+    ((3, 15), "2026-03-14", 0, 364),
+    ((3, 15), "2040-11-20", 15, 250),
+    ((2, 28), "2028-02-28", 3, 0),
+    ((2, 28), "2028-02-29", 3, 1),
+    ((2, 29), "2027-02-28", 2, 0),
+    ((2, 29), "2028-02-28", 2, 365),
+    ((2, 29), "2028-02-29", 3, 0),
+    ((12, 31), "9999-12-31", 7974, 0),
+  )
+  start = Anniversary { year: 2025, month: month_day.0, day: month_day.1 }
+  expect start.span_to(date(last)) == Span { years, days }
+}

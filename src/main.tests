@@ -144,9 +144,9 @@ test "a file that can't be read, or a wrong option, is explained" with scenarios
 test "--plot prints one plot's statement in place of the report" with scenarios {
   expected = """
     Plot A-2
-    Date        Event   Years  From    Expires
-    1990-03-15  lease   25     line 3  2015-03-15
-    2010-11-20  burial  20     line 4  2030-11-20
+    Date        Event   Years  From    Expires     Note
+    1990-03-15  lease   25     line 3  2015-03-15  -
+    2010-11-20  burial  20     line 4  2030-11-20  adds 15y 250d
     Expires: 2030-11-20
     Set by: burial on 2010-11-20 (line 4)
     Rest ends: 2030-11-20

@@ -2,6 +2,7 @@
 import time { Date }
 import unicode
 import ./names
+import ./note
 import ./register { Entry }
 import ./report { Standing }
 import ./tenure { Step }
@@ -31,8 +32,8 @@ pub fn of(entries: [Entry], name: Str, day: Date) -> Statement {
 pub fn format(statement: Statement, day: Date) -> Text {
   Statement { standing, steps, rest_ends } = statement
 
-  var rows: List<List<Text>> = [["Date", "Event", "Years", "From", "Expires"]]
-  for step in steps {
+  var rows: List<List<Text>> = [["Date", "Event", "Years", "From", "Expires", "Note"]]
+  for at, step in steps {
     event = step.event
     rows.push([
       "{event.date}",
@@ -40,6 +41,7 @@ pub fn format(statement: Statement, day: Date) -> Text {
       "{event.years}",
       "line {event.line}",
       "{step.expiry.date()}",
+      note.of(step, steps.get(at - 1)?.expiry).text(),
     ])
   }
 

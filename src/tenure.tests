@@ -1,20 +1,4 @@
-import ./helpers { date }
-
-// Reads events such as "lease 2000-06-01 25", and numbers their lines from 1.
-fn history(lines: [Str]) -> History {
-  var events = List<Event>()
-  for index, line in lines {
-    [kind, day, years] = line.words().list() else panic("an event has three words")
-    events.push(Event {
-      date: date(day),
-      kind: Kind.from_name(kind) else panic("that's a kind of event"),
-      years: years.to_int() else panic("that's a number"),
-      line: index + 1,
-    })
-  }
-
-  events
-}
+import ./helpers { date, history }
 
 fn outcome(lines: [Str]) -> Text {
   found = expiry(history(lines))
