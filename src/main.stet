@@ -16,9 +16,12 @@ data Options {
   file: cli.FileOrDash,  // the plot histories, or - for standard input
   on: Date?,             // the day to check for lapses (default: today)
   plot: cli.AnyText?,    // print this plot's statement, event by event, in place of the report
-}
+  plan: List<Text>,      // with --plot, try out an event without changing the file
+} where plot is not none or plan.is_empty(), "--plan needs --plot"
 
-Options is cli.Cli { file as "FILE", on as "--on DATE", plot as "--plot NAME" }
+Options is cli.Cli {
+  file as "FILE", on as "--on DATE", plot as "--plot NAME", plan as "--plan DATE,EVENT,YEARS"
+}
 
 fn today() -> Date { zone.local(system.time_zone()).to_local(Clock.now()).date }
 
@@ -59,6 +62,10 @@ fn main() -> u8 {
   }
 
   options = cli.read<Options>("tenure", reject_repeats: true) catch e { return cli.report(e) }
+  plans = options.plan.map(plan => register.read_plan(plan)) catch e {
+    return complain(2, "--plan \"{e.text}\": {e.message}")
+  }
+
   day = (options.on else today()) catch e { return complain(2, "{e}: give the day with --on") }
   contents = read_text(options.file) catch e { return complain(2, "{e}") }
   text = contents else return complain(1, "the file isn't UTF-8 text: save it as CSV UTF-8")
@@ -67,7 +74,7 @@ fn main() -> u8 {
     entries = register.read(text)
     standings = report.standings(entries, day)  // A statement needs the whole file checked too.
     if options.plot is some(name) {
-      statement.format(statement.of(entries, name.text(), day), day)
+      statement.format(statement.of(entries, name.text(), plans, day), day)
     } else {
       report.format(standings, day)
     }

@@ -10,6 +10,11 @@ import ./tenure { Event, Kind }
 
 pub data Entry { plot: Text, event: Event }
 
+// An event that the clerk is trying out, which isn't in the file.
+pub data Plan { date: Date, kind: Kind, years: Years }
+
+pub data InvalidPlan { text: Text, message: Text }
+
 pub data Mistake { line: Int, message: Text }
 
 // Holds every mistake that was found, so that the clerk can mend them in one go.
@@ -58,6 +63,28 @@ pub fn read(text: Str) -> List<Entry> {
   if not mistakes.is_empty() { fail InvalidFile { mistakes } }
 
   entries
+}
+
+// Reads DATE,EVENT,YEARS as the rest of a row that begins with a plot's name.
+pub fn read_plan(text: Str) -> Plan {
+  malformed = InvalidPlan {
+    text,
+    message: "it must be DATE,EVENT,YEARS, such as 2027-01-12,burial,20",
+  }
+
+  if text.has('\n') or text.has('\r') { fail malformed }
+
+  row = "plot,{text}"
+  var rows = csv.reader(row, ',')
+  is_row = rows.next() catch _ { false }
+  columns = Columns { plot: 0, date: 1, event: 2, years: 3, count: 4 }
+  if not is_row or rows.row.size != columns.count { fail malformed }
+
+  entry = read_entry(rows.row, columns, rows.line) catch mistake {
+    fail InvalidPlan { text, message: mistake.message }
+  }
+
+  Plan { date: entry.event.date, kind: entry.event.kind, years: entry.event.years }
 }
 
 // Moves to the next row that isn't blank, or returns false if there's none.

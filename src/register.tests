@@ -170,3 +170,37 @@ test "a row that isn't valid CSV stops the reading" {
     mistakes: [Mistake { line: 3, .. }],
   }
 }
+
+test "a plan is read as a row is" {
+  text = each("2027-01-12,burial,20", " 2027-01-12 ,\u{a0}BURIAL, 020", `"2027-01-12",Burial,"20"`)
+  expect read_plan(text) == Plan { date: date("2027-01-12"), kind: :burial, years: 20 }
+}
+
+test "a plan is exactly three cells, on one line" {
+  text = each(
+    "",
+    ",",
+    "2027-01-12,burial",
+    "2027-01-12,burial,20,",
+    "A-1,2027-01-12,burial,20",
+    `2027-01-12,burial,"20`,
+    "2027-01-12,burial,20\r",
+    "2027-01-12,burial,20\nA-1,2027-01-12,burial,30",
+  )
+  expect read_plan(text) fails InvalidPlan {
+    message: "it must be DATE,EVENT,YEARS, such as 2027-01-12,burial,20",
+    ..,
+  }
+}
+
+test "a damaged plan is refused just when such a row would be" (position: u8, byte: u8?) {
+  var input = copy `2000-02-29, renewal,"25"`.bytes
+  index = Int(position) % input.size
+  if byte is some(new_byte) { input[index] = new_byte } else { input.truncate(index) }
+
+  text = input.utf8_lossy()
+  as_row = read(header + "A,{text}") catch _ { [] }
+  as_plan = { List.filled(1, read_plan(text)) } catch _ { List<Plan>() }
+  expect as_plan.map(plan => (plan.date, plan.kind, plan.years))
+    == as_row.map(row => (row.event.date, row.event.kind, row.event.years))
+}
