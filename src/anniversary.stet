@@ -42,6 +42,14 @@ pub fn Anniversary.span_to(self, last: Date) -> Span {
   Span { years: year - @year, days: last.day_number() - @date_in(year).day_number() }
 }
 
+// The fewest whole years that take it to `day` or later, or none if that's past the year 9999.
+pub fn Anniversary.years_to_reach(self, day: Date) -> Years? {
+  if @date() >= day { return 0 }
+
+  year = try time.Year.of(if @date_in(day.year) >= day { day.year } else { day.year + 1 })
+  year - @year
+}
+
 fn Anniversary.date_in(self, year: time.Year) -> Date { Anniversary { ..self, year }.date() }
 
 // February 29 is after February 28 even in a year when both fall on the same date.

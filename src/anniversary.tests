@@ -53,3 +53,19 @@ test "a span is whole years, counted as a renewal counts them, and then days" {
   start = Anniversary { year: 2025, month: month_day.0, day: month_day.1 }
   expect start.span_to(date(last)) == Span { years, days }
 }
+
+test "the years to reach a day are the fewest that do, if the calendar has room" {
+  (month_day, day, years) = each(
+    ((3, 15), "0000-01-01", some(0)),
+    ((3, 15), "2025-03-15", some(0)),
+    ((3, 15), "2025-03-16", some(1)),
+    ((3, 15), "2050-03-15", some(25)),
+    ((2, 28), "2028-02-29", some(4)),
+    ((2, 29), "2028-02-29", some(3)),
+    ((2, 29), "2027-03-01", some(3)),
+    ((3, 15), "9999-03-15", some(7974)),
+    ((3, 15), "9999-03-16", none),
+  )
+  start = Anniversary { year: 2025, month: month_day.0, day: month_day.1 }
+  expect start.years_to_reach(date(day)) == years
+}

@@ -17,10 +17,17 @@ data Options {
   on: Date?,             // the day to check for lapses (default: today)
   plot: cli.AnyText?,    // print this plot's statement, event by event, in place of the report
   plan: List<Text>,      // with --plot, try out an event without changing the file
-} where plot is not none or plan.is_empty(), "--plan needs --plot"
+  until: Date?,          // with --plot, say how many years to renew for it to be held on this day
+}
+  where plot is not none or plan.is_empty(), "--plan needs --plot",
+    plot is not none or until is none, "--until needs --plot"
 
 Options is cli.Cli {
-  file as "FILE", on as "--on DATE", plot as "--plot NAME", plan as "--plan DATE,EVENT,YEARS"
+  file as "FILE",
+  on as "--on DATE",
+  plot as "--plot NAME",
+  plan as "--plan DATE,EVENT,YEARS",
+  until as "--until DATE"
 }
 
 fn today() -> Date { zone.local(system.time_zone()).to_local(Clock.now()).date }
@@ -74,7 +81,7 @@ fn main() -> u8 {
     entries = register.read(text)
     standings = report.standings(entries, day)  // A statement needs the whole file checked too.
     if options.plot is some(name) {
-      statement.format(statement.of(entries, name.text(), plans, day), day)
+      statement.format(statement.of(entries, name.text(), plans, options.until, day), day)
     } else {
       report.format(standings, day)
     }

@@ -275,11 +275,181 @@ test "a plan can't mend the file, or create a plot" with scenarios {
 test "an option is refused without --plot, or if it's repeated" with scenarios {
   (options, message) = each(
     ("--plan 2027-01-12,burial,20", "--plan needs --plot"),
+    ("--until 2050-01-01", "--until needs --plot"),
+    ("--plot A-1 --until 2050-01-01 --until 2050-01-01", "--until was given twice"),
     ("--plot A-1 --plot A-1", "--plot was given twice"),
     ("--plot A-1 --on 2027-01-06 --on 2027-01-06", "--on was given twice"),
   )
   with_tool(() => {
     result = run_command("plots.csv {options}")
     expect result.exit_code == 2 and result.stdout == "" and result.stderr.contains(message)
+  })
+}
+
+test "an --until that's malformed, or out of reach, is explained" with scenarios {
+  with_tool(() => {
+    reached = run_command("plots.csv --plot A-1 --until 9999-06-01")
+    expect reached.stdout.ends_with("\nYears to renew to reach 9999-06-01: 7974\n")
+    expect run_command("plots.csv --plot A-1 --until 9999-06-02") == CommandResult {
+      exit_code: 2,
+      stderr: "tenure: --until 9999-06-02: a renewal would have to run past the year 9999\n",
+    }
+
+    result = run_command("plots.csv --plot A-1 --until {each("2050", "2050-02-29", "10000-01-01")}")
+    expect result.exit_code == 2 and result.stdout == "" and result.stderr.contains("--until")
+  })
+}
+
+test "the help explains a statement's options" with scenarios {
+  option = each("--plot NAME", "--plan DATE,EVENT,YEARS", "--until DATE")
+  with_tool(() => { expect run_command("--help").stdout.contains(option) })
+}
+
+// Runs the command on a file with these contents.
+fn expect_statement(file: Str, options: Str, stdout: Str) {
+  scenarios.run(main, autostart: false, files: [("plots.csv", file)], () => {
+    expect run_command("plots.csv --on 2027-01-06 {options}") == CommandResult { stdout }
+  })
+}
+
+test "a statement shows what a planned burial adds, and the years to renew" with scenarios {
+  file = """
+    plot,date,event,years
+    A-1,1995-06-01,lease,30
+    A-2,1990-03-15,lease,25
+    A-2,2010-11-20,burial,20
+
+    """
+  expected = """
+    Plot A-2
+    Date        Event   Years  From     Expires     Note
+    1990-03-15  lease   25     line 3   2015-03-15  -
+    2010-11-20  burial  20     line 4   2030-11-20  adds 15y 250d
+    2027-01-12  burial  20     planned  2047-01-12  adds 16y 53d
+    Expires: 2047-01-12
+    Set by: burial on 2027-01-12 (planned)
+    Rest ends: 2047-01-12
+    Lapsed by 2027-01-06: no
+    Years to renew to reach 2050-01-01: 3
+
+    """
+  expect_statement(file, "--plot a-2 --plan 2027-01-12,burial,20 --until 2050-01-01", expected)
+}
+
+test "a statement lists events in the order that they take effect" with scenarios {
+  file = """
+    plot,date,event,years
+    Row 4,2012-05-05,renewal,10
+    A-1,1995-06-01,lease,30
+    row 4,1988-09-12,lease,25
+    ROW 4,1988-09-02,burial,20
+    Row 4,2001-04-30,burial,15
+    Row 4,2015-07-07,burial,5
+
+    """
+  expected = """
+    Plot Row 4
+    Date        Event    Years  From    Expires     Note
+    1988-09-02  burial   20     line 5  2008-09-02  -
+    1988-09-12  lease    25     line 4  2013-09-12  -
+    2001-04-30  burial   15     line 6  2016-04-30  adds 2y 231d
+    2012-05-05  renewal  10     line 2  2026-04-30  -
+    2015-07-07  burial   5      line 7  2026-04-30  no change
+    Expires: 2026-04-30
+    Set by: renewal on 2012-05-05 (line 2)
+    Rest ends: 2020-07-07
+    Lapsed by 2027-01-06: yes
+    Years to renew to reach 2026-04-30: 0
+
+    """
+  expect_statement(file, "--plot 'row  4' --until 2026-04-30", expected)
+}
+
+test "a statement marks late renewals" with scenarios {
+  file = """
+    plot,date,event,years
+    C-3,1950-01-01,lease,25
+    C-3,1975-01-01,renewal,10
+    C-3,1985-01-02,renewal,10
+    C-3,2026-01-01,renewal,25
+
+    """
+  expected = """
+    Plot C-3
+    Date        Event    Years  From    Expires     Note
+    1950-01-01  lease    25     line 2  1975-01-01  -
+    1975-01-01  renewal  10     line 3  1985-01-01  -
+    1985-01-02  renewal  10     line 4  1995-01-01  late
+    2026-01-01  renewal  25     line 5  2020-01-01  late, still lapsed
+    Expires: 2020-01-01
+    Set by: renewal on 2026-01-01 (line 5)
+    Rest ends: none
+    Lapsed by 2027-01-06: yes
+    Years to renew to reach 2027-01-06: 8
+
+    """
+  expect_statement(file, "--plot C-3 --until 2027-01-06", expected)
+}
+
+test "a statement counts February 29 as a renewal does" with scenarios {
+  file = """
+    plot,date,event,years
+    B-7,2000-02-29,lease,25
+
+    """
+  expected = """
+    Plot B-7
+    Date        Event   Years  From     Expires     Note
+    2000-02-29  lease   25     line 2   2025-02-28  -
+    2008-02-28  burial  20     planned  2028-02-28  adds 2y 365d
+    Expires: 2028-02-28
+    Set by: burial on 2008-02-28 (planned)
+    Rest ends: 2028-02-28
+    Lapsed by 2027-01-06: no
+    Years to renew to reach 2032-02-29: 5
+
+    """
+  expect_statement(file, "--plot B-7 --plan 2008-02-28,burial,20 --until 2032-02-29", expected)
+}
+
+test "a planned burial comes before a planned renewal on its day" with scenarios {
+  file = """
+    plot,date,event,years
+    B-7,2000-02-29,lease,25
+    B-7,2025-01-10,renewal,1
+    A-1,1995-06-01,lease,30
+
+    """
+  expected = """
+    Plot B-7
+    Date        Event    Years  From     Expires     Note
+    2000-02-29  lease    25     line 2   2025-02-28  -
+    2025-01-10  renewal  1      line 3   2026-02-28  -
+    2026-02-28  burial   0      planned  2026-02-28  no change
+    2026-02-28  renewal  1      planned  2027-02-28  -
+    Expires: 2027-02-28
+    Set by: renewal on 2026-02-28 (planned)
+    Rest ends: 2026-02-28
+    Lapsed by 2027-01-06: no
+    Years to renew to reach 2028-02-29: 1
+
+    """
+  expect_statement(
+    file,
+    "--plot B-7 --plan 2026-02-28,renewal,1 --plan 2026-02-28,burial,0 --until 2028-02-29",
+    expected,
+  )
+}
+
+test "no statement follows another plot's mistake, a wrong name or a refused plan" with scenarios {
+  file = header + "A-1,1995-06-01,lease,30\nA-2,1990-03-15,lease,25\nA-2,2010-11-20,burial,20\n"
+  (more, options, exit_code, named) = each(
+    ("A-9,2020-04-04,burial,20\n", "--plot A-1 --plan 2027-01-12,renewal,5", 1, "line 5"),
+    ("", "--plot A2", 2, "A2"),
+    ("", "--plot A-1 --plan 1995-05-31,renewal,5", 2, "--plan"),
+  )
+  with_tool(() => {
+    result = run_command("- --on 2027-01-06 {options}", input: file + more)
+    expect result.exit_code == exit_code and result.stdout == "" and result.stderr.contains(named)
   })
 }

@@ -1,24 +1,29 @@
 // One plot's statement, which shows a family how each event has moved its expiry date.
 import time { Date }
 import unicode
+import ./anniversary { Years }
 import ./names
 import ./note
 import ./register { Entry, Plan }
 import ./report { Standing }
-import ./tenure { Event, InvalidHistory, Step }
+import ./tenure { Event, Expiry, InvalidHistory, Step }
 
 pub data Statement {
   standing: Standing,
   steps: List<Step>,
   rest_ends: Date?,  // This is none if there are no burials.
   last_line: Int,    // The plans are numbered as rows after this one, which is the file's last.
+  quote: Quote?,
 }
+
+// How many years one more renewal needs, for the plot to be held on `until`.
+pub data Quote { until: Date, years: Years }
 
 // Why a statement can't be made from a file that has no mistakes.
 pub data Refusal { message: Text }
 
 // The file's own mistakes are for the caller to find first, with `report.standings`.
-pub fn of(entries: [Entry], name: Str, plans: [Plan], day: Date) -> Statement {
+pub fn of(entries: [Entry], name: Str, plans: [Plan], until: Date?, day: Date) -> Statement {
   key = names.key(name)
   in_file = entries.filter(entry => names.key(entry.plot) == key)
   first = in_file.first() else fail Refusal { message: "no plot is named \"{name}\"" }
@@ -26,14 +31,22 @@ pub fn of(entries: [Entry], name: Str, plans: [Plan], day: Date) -> Statement {
   last_line = entries.map(entry => entry.event.line).max() else panic("this plot has a row")
   rows = in_file + as_rows(plans, first.plot, last_line)
   history = rows.map(row => row.event)
-  Statement {
-    standing: report.standing_of(rows, day),
-    steps: tenure.timeline(history),
-    rest_ends: tenure.rest_ends(history),
-    last_line,
-  } catch e {
+  (standing, steps, rest_ends) = (
+    report.standing_of(rows, day),
+    tenure.timeline(history),
+    tenure.rest_ends(history),
+  ) catch e {
     fail refused_plan(e, history, last_line)
   }
+
+  quote = until.map(date => quote_for(standing.expiry, date))
+  Statement { standing, steps, rest_ends, last_line, quote }
+}
+
+fn quote_for(expiry: Expiry, until: Date) -> Quote {
+  years = expiry.end.years_to_reach(until)
+    else fail Refusal { message: "--until {until}: a renewal would have to run past the year 9999" }
+  Quote { until, years }
 }
 
 fn as_rows(plans: [Plan], plot: Str, last_line: Int) -> List<Entry> {
@@ -63,7 +76,7 @@ fn source(event: Event, last_line: Int) -> Text {
 }
 
 pub fn format(statement: Statement, day: Date) -> Text {
-  Statement { standing, steps, rest_ends, last_line } = statement
+  Statement { standing, steps, rest_ends, last_line, quote } = statement
 
   var rows: List<List<Text>> = [["Date", "Event", "Years", "From", "Expires", "Note"]]
   for at, step in steps {
@@ -85,5 +98,9 @@ pub fn format(statement: Statement, day: Date) -> Text {
   text.add("Set by: {describe(standing.expiry.set_by, last_line)}\n")
   text.add(if rest_ends is some(end) { "Rest ends: {end}\n" } else { "Rest ends: none\n" })
   text.add("Lapsed by {day}: {if standing.has_lapsed { "yes" } else { "no" }}\n")
+  if quote is some(Quote { until, years }) {
+    text.add("Years to renew to reach {until}: {years}\n")
+  }
+
   text
 }
