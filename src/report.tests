@@ -1,101 +1,11 @@
-// Compares whole reports with a model that works on dates as text, and shares no code with them.
+// Compares whole reports with the model's.
 import ./helpers { date }
-
-// Few plots, years and days, so that ties are common. The years span 2100, which isn't a leap year.
-table Plot    | spelling: Str | identity: Str {
-  first       | "A1"          | "A1"
-  first_again | "a1"          | "A1"
-  second      | "B2"          | "B2"
-  third       | "A 1"         | "A 1"
-  third_again | "A\u{a0}1"    | "A 1"
-}
-
-table MonthDay | text: Str {
-  new_year     | "01-01"
-  february_28  | "02-28"
-  february_29  | "02-29"
-  march_1      | "03-01"
-  year_end     | "12-31"
-}
-
-type Year = Int where 2092 <= it <= 2108
-type Length = Int where 0 <= it <= 12
-data Row { plot: Plot, year: Year, day: MonthDay, kind: tenure.Kind, years: Length }
-
-fn real_day(year: Int, month_day: Str) -> Text {
-  is_leap = if year % 100 == 0 { year % 400 == 0 } else { year % 4 == 0 }
-  if month_day == "02-29" and not is_leap { "{year}-02-28" } else { "{year}-{month_day}" }
-}
-
-fn Row.date(self) -> Text { real_day(@year, @day.text) }
-
-fn Row.line(self) -> Text { "{@plot.spelling},{@date()},{@kind.name},{@years}\n" }
-
-// Each lease and burial makes a promise: its own years, plus those of every renewal from its day
-// on. The plot expires when the last promise runs out. This needs no sorting and no running state.
-fn model_expiry(rows: [Row]) -> Text {
-  var latest = ""
-  for row in rows {
-    if row.kind is :renewal { continue }
-    renewed = rows.filter(other => other.kind is :renewal and other.date() >= row.date())
-    promise = real_day(row.year + row.years + renewed.sum(other => other.years), row.date()[5..])
-    if promise > latest { latest = promise }
-  }
-
-  latest
-}
-
-// "Set by" is the last event that moved the date, so this works the date out again after each one.
-fn model_set_by(rows: [Row], identity: Str) -> Text {
-  var turns = List<(Text, Int, Int)>()
-  for index, row in rows {
-    rank = match row.kind {
-      :lease => 1
-      :burial => 2
-      :renewal => 3
-    }
-
-    if row.plot.identity == identity { turns.push((row.date(), rank, index)) }
-  }
-
-  var so_far = List<Row>(), set_by = ""
-  for (day, _, index) in turns.sorted() {
-    before = model_expiry(so_far)
-    so_far.push(rows[index])
-    if model_expiry(so_far) != before {
-      set_by = "{rows[index].kind.name} on {day} (line {index + 2})"
-    }
-  }
-
-  set_by
-}
-
-// Returns the report's lines, or none if a plot has no lease, or has a renewal before every lease.
-fn model_report(rows: [Row], day: Str) -> List<Text>? {
-  var lines: List<Text> = ["Plot|Expires|Set by|Lapsed by {day}"]
-  for index, first in rows {
-    identity = first.plot.identity
-    if rows[..index].any(row => row.plot.identity == identity) { continue }
-
-    own = rows.filter(row => row.plot.identity == identity)
-    leased = try own.filter(row => row.kind is :lease).map(row => row.date()).min()
-    if own.any(row => row.kind is :renewal and row.date() < leased) { return none }
-
-    expires = model_expiry(own)
-    lapsed = if day > expires { "yes" } else { "no" }
-    lines.push("{first.plot.spelling}|{expires}|{model_set_by(rows, identity)}|{lapsed}")
-  }
-
-  lines
-}
+import ./model { MonthDay, Plot, Row, Year, as_file, model_report, real_day, with_bars }
 
 // Returns the report's lines with a bar between the columns, or none if the file is refused.
 fn reported(rows: [Row], day: Str) -> List<Text>? {
-  text = "plot,date,event,years\n" + rows.map(row => row.line()).join("")
-  plots = standings(register.read(text), date(day)) catch _ { return none }
-  format(plots, date(day)).lines().map(line => {
-    line.split_text("  ").map(cell => cell.trim()).filter(cell => cell != "").join("|")
-  })
+  plots = standings(register.read(as_file(rows)), date(day)) catch _ { return none }
+  with_bars(format(plots, date(day)))
 }
 
 test "reports match the model, in any order" (history: List<Row>, year: Year, on: MonthDay) {
