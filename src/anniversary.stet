@@ -37,6 +37,11 @@ pub fn Anniversary.date(self) -> Date {
 // The most whole years that can be added without passing `last`, and the days left over.
 pub fn Anniversary.span_to(self, last: Date) -> Span {
   require @date() <= last
+  claim @plus(result.years) is some(end)
+    and end.date().day_number() + result.days == last.day_number()
+  claim every years: Years {
+    if @plus(years) is some(end) { (end.date() <= last) == (years <= result.years) }
+  }
 
   year = if @date_in(last.year) <= last { last.year } else { last.year - 1 }
   Span { years: year - @year, days: last.day_number() - @date_in(year).day_number() }
@@ -44,6 +49,13 @@ pub fn Anniversary.span_to(self, last: Date) -> Span {
 
 // The fewest whole years that take it to `day` or later, or none if that's past the year 9999.
 pub fn Anniversary.years_to_reach(self, day: Date) -> Years? {
+  claim if result is some(fewest) { @plus(fewest) is not none }
+  claim every years: Years {
+    if @plus(years) is some(end) {
+      (end.date() >= day) == (result is some(fewest) and years >= fewest)
+    }
+  }
+
   if @date() >= day { return 0 }
 
   year = try time.Year.of(if @date_in(day.year) >= day { day.year } else { day.year + 1 })

@@ -83,6 +83,36 @@ pub proof fn short_renewals_are_bounded(
   }
 }
 
+// One more renewal, after every other event, holds the plot on `day` just if it's for at least the
+// years that are quoted. If none are quoted, no renewal that's accepted would do.
+pub proof fn quoted_years_are_fewest(
+  history: [Event],
+  found: Expiry,
+  day: Date,
+  renewal: Event,
+  renewed: History,
+) {
+  require is_valid(history), is_expiry_of(history, found), renewed == history + [renewal]
+  require renewal.kind is :renewal, every event in history { event.date <= renewal.date }
+
+  claim if found.end.years_to_reach(day) == renewal.years { is_valid(renewed) }
+  claim if is_valid(renewed) {
+    (not expiry(renewed).has_lapsed_by(day))
+      == (found.end.years_to_reach(day) is some(quoted) and renewal.years >= quoted)
+  }
+
+  prove every event in history {
+    promise(renewed, event) == promise(history, event) + renewal.years * 10_000
+  }
+
+  prove is_valid(renewed) == (found.end.plus(renewal.years) is not none)
+
+  if found.end.plus(renewal.years) is some(end) {
+    prove keeps_every_promise(renewed, end) and is_promised(renewed, end)
+    only_one_end(renewed, expiry(renewed).end, end)
+  }
+}
+
 pub proof fn order_is_ignored(a: History, b: History) {
   require is_permutation(a, b), is_valid(a)
 

@@ -69,21 +69,32 @@ pub fn expiry(history: History) -> Expiry {
 
 // Every event, in the order that they take effect, with the expiry so far.
 pub fn timeline(history: History) -> List<Step> {
+  claim succeeds == is_valid(history)
+  claim if succeeds { is_timeline_of(history, result) and never_goes_back(result) }
+  claim if succeeds {
+    result.last() is some(last) and is_expiry_of(history, last.expiry)
+  }
+
   check_lease(history)
 
   events = in_order(history)
-  var current = Expiry.starting_with(events[0])
-  var steps: List<Step> = [Step { event: events[0], expiry: current }]
-  for at in 1..events.size {
-    current = current.after(events[at])
-    steps.push(Step { event: events[at], expiry: current })
-  }
-
+  prove events[0].kind is not :renewal
+  proof promises_ignore_order(events, history)
+  steps = replay_steps(events)
+  prove events[..events.size] == events
+  proof same_events_same_expiry(events, history, steps[events.size - 1].expiry)
   steps
 }
 
 // The last day of the rest period that ends latest, or none if there are no burials.
 pub fn rest_ends(history: [Event]) -> Date? {
+  claim if is_valid(history) { succeeds }
+  claim if succeeds {
+    (result is none) == every event in history { event.kind is not :burial }
+  }
+
+  claim if succeeds { is_end_of_rest(history, result) }
+
   burials = history.filter(event => event.kind is :burial)
   burials.map(burial => burial.counted_from(Anniversary.of(burial.date)).date()).max()
 }
@@ -121,6 +132,36 @@ fn replay(events: History) -> Expiry {
   proof first_to_reach(events, moved_at, current)
 
   current
+}
+
+// As `replay`, but keeps every step, which a report on a whole cemetery has no use for.
+fn replay_steps(events: History) -> List<Step> {
+  proved require is_in_order(events) and events[0].kind is not :renewal
+  claim succeeds == fits_calendar(events)
+  claim if succeeds {
+    result.map(step => step.event) == events and never_goes_back(result)
+  }
+
+  claim if succeeds {
+    every i, step in result { is_expiry_after(events, i, step.expiry) }
+  }
+
+  var current = Expiry.starting_with(events[0])
+  var steps: List<Step> = [Step { event: events[0], expiry: current }]
+  for at in 1..events.size {
+    invariant steps.size == at and steps[at - 1].expiry == current
+    invariant every i, step in steps {
+      step.event == events[i] and is_expiry_after(events, i, step.expiry)
+    }
+
+    invariant never_goes_back(steps)
+
+    proof next_step(events, at, current)
+    current = current.after(events[at])
+    steps.push(Step { event: events[at], expiry: current })
+  }
+
+  steps
 }
 
 // A burial may come before the first lease, since leases are often signed after the funeral.
@@ -241,6 +282,31 @@ spec fn reaches(history: [Event], day: Date) -> Bool {
   }
 }
 
+// Each event is listed once, in order, with the expiry that it and those above it give.
+pub spec fn is_timeline_of(history: [Event], steps: [Step]) -> Bool {
+  opaque
+  events = steps.map(step => step.event)
+  is_permutation(events, history)
+    and is_in_order(events)
+    and every i, step in steps { is_expiry_after(events, i, step.expiry) }
+}
+
+spec fn is_expiry_after(events: [Event], at: Int, expiry: Expiry) -> Bool {
+  opaque
+  0 <= at < events.size and is_expiry_of(events[..at + 1], expiry)
+}
+
+pub spec fn never_goes_back(steps: [Step]) -> Bool {
+  every i in 1..steps.size { steps[i - 1].expiry.date() <= steps[i].expiry.date() }
+}
+
+// Someone is resting on each day up to `end`, and nobody is after it.
+pub spec fn is_end_of_rest(history: [Event], end: Date?) -> Bool {
+  every day: Date {
+    (end is some(last) and day <= last) == any event in history { is_resting(event, day) }
+  }
+}
+
 spec fn is_in_order(events: [Event]) -> Bool {
   every j in 0..events.size {
     every i in 0..j { not comes_before(events[j], events[i]) }
@@ -266,4 +332,24 @@ proof fn next_event(events: [Event], at: Int) {
   }
 
   claim every event in events { promise(events[..at + 1], event) <= promise(events, event) }
+}
+
+proof fn next_step(events: [Event], at: Int, before: Expiry) {
+  require is_in_order(events), 0 < at < events.size, is_expiry_after(events, at - 1, before)
+  claim if before.after(events[at]) returns next {
+    is_expiry_after(events, at, next)
+  } else {
+    not fits_calendar(events)
+  }
+
+  prove keeps_every_promise(events[..at], before.end) and is_promised(events[..at], before.end)
+
+  next_event(events, at)
+}
+
+proof fn same_events_same_expiry(a: [Event], b: [Event], found: Expiry) {
+  require is_permutation(a, b), is_expiry_of(a, found)
+  claim is_expiry_of(b, found)
+
+  promises_ignore_order(a, b)
 }
