@@ -83,33 +83,53 @@ pub proof fn short_renewals_are_bounded(
   }
 }
 
-// One more renewal, after every other event, holds the plot on `day` just if it's for at least the
-// years that are quoted. If none are quoted, no renewal that's accepted would do.
-pub proof fn quoted_years_are_fewest(
-  history: [Event],
-  found: Expiry,
-  day: Date,
-  renewal: Event,
-  renewed: History,
-) {
-  require is_valid(history), is_expiry_of(history, found), renewed == history + [renewal]
-  require renewal.kind is :renewal, every event in history { event.date <= renewal.date }
+// The years that are quoted are enough, and fewer aren't. If none are, no renewal would do.
+pub proof fn quoted_years_are_fewest(history: [Event], found: Expiry, day: Date) {
+  require is_valid(history), is_expiry_of(history, found)
 
-  claim if found.end.years_to_reach(day) == renewal.years { is_valid(renewed) }
-  claim if is_valid(renewed) {
-    (not expiry(renewed).has_lapsed_by(day))
-      == (found.end.years_to_reach(day) is some(quoted) and renewal.years >= quoted)
+  claim (found.end.years_to_reach(day) is not none) == can_be_renewed_to(history, day)
+  claim if found.end.years_to_reach(day) is some(years) { is_fewest_to_hold(history, day, years) }
+
+  prove every renewal: Event {
+    if is_last_renewal(renewal, history) {
+      is_valid(history + [renewal]) == (found.end.plus(renewal.years) is not none)
+        and if found.end.plus(renewal.years) is some(end) {
+          reaches(history + [renewal], day) == (end.date() >= day)
+        }
+    }
+  } by {
+    last_renewal_adds_its_years(history, found, renewal, day)
   }
 
+  if found.end.years_to_reach(day) is some(years) {
+    spec renewal = Event {
+      date: Date { year: 9999, month: 12, day: 31 },
+      kind: :renewal,
+      years,
+      line: 0,
+    }
+
+    prove is_last_renewal(renewal, history)
+      and is_valid(history + [renewal])
+      and reaches(history + [renewal], day)
+  }
+}
+
+proof fn last_renewal_adds_its_years(history: [Event], found: Expiry, renewal: Event, day: Date) {
+  require is_valid(history), is_expiry_of(history, found), is_last_renewal(renewal, history)
+
+  claim is_valid(history + [renewal]) == (found.end.plus(renewal.years) is not none)
+  claim if found.end.plus(renewal.years) is some(end) {
+    reaches(history + [renewal], day) == (end.date() >= day)
+  }
+
+  spec renewed = history + [renewal]
   prove every event in history {
     promise(renewed, event) == promise(history, event) + renewal.years * 10_000
   }
 
-  prove is_valid(renewed) == (found.end.plus(renewal.years) is not none)
-
   if found.end.plus(renewal.years) is some(end) {
     prove keeps_every_promise(renewed, end) and is_promised(renewed, end)
-    only_one_end(renewed, expiry(renewed).end, end)
   }
 }
 

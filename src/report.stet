@@ -149,7 +149,33 @@ pub proof fn order_is_ignored(a: [Entry], b: [Entry], day: Date, of_a: Standing,
   )
 }
 
-spec fn is_same_plot(a: Str, b: Str) -> Bool { names.key(a) == names.key(b) }
+// The rule for a standing leaves no choice in anything that's printed.
+pub proof fn only_one_is_right(a: Standing, b: Standing, entries: [Entry], day: Date) {
+  require is_same_plot(a.plot, b.plot), is_right(a, entries, day), is_right(b, entries, day)
+
+  claim says_the_same(a, b)
+
+  same_plot_same_rows(a.plot, b.plot, entries)
+  spec history = history_of(a.plot, entries)
+  tenure.same_events_same_date(history, history, a.expiry, b.expiry)
+  tenure.only_one_set_by(history, a.expiry, b.expiry)
+}
+
+pub proof fn same_plot_same_rows(a: Str, b: Str, entries: [Entry]) {
+  require is_same_plot(a, b)
+
+  claim rows_of(a, entries) == rows_of(b, entries)
+  claim history_of(a, entries) == history_of(b, entries)
+}
+
+pub spec fn says_the_same(a: Standing, b: Standing) -> Bool {
+  a.plot == b.plot
+    and a.expiry.date() == b.expiry.date()
+    and tenure.is_same_row(a.expiry.set_by, b.expiry.set_by)
+    and a.has_lapsed == b.has_lapsed
+}
+
+pub spec fn is_same_plot(a: Str, b: Str) -> Bool { names.key(a) == names.key(b) }
 
 spec fn is_alike(a: Str, b: Str) -> Bool { names.likeness(a) == names.likeness(b) }
 
@@ -161,11 +187,11 @@ spec fn can_tell_apart(entries: [Entry]) -> Bool {
   }
 }
 
-spec fn rows_of(plot: Str, entries: [Entry]) -> List<Entry> {
+pub spec fn rows_of(plot: Str, entries: [Entry]) -> List<Entry> {
   entries.filter(entry => names.key(entry.plot) == names.key(plot))
 }
 
-spec fn history_of(plot: Str, entries: [Entry]) -> List<Event> {
+pub spec fn history_of(plot: Str, entries: [Entry]) -> List<Event> {
   rows_of(plot, entries).map(entry => entry.event)
 }
 
@@ -177,7 +203,7 @@ spec fn has_no_repeats(plots: [Standing]) -> Bool {
 
 // It's spelled as in the plot's first row, has its expiry and "Set by" from that plot's own events,
 // and has lapsed on just the days after that.
-spec fn is_right(standing: Standing, entries: [Entry], day: Date) -> Bool {
+pub spec fn is_right(standing: Standing, entries: [Entry], day: Date) -> Bool {
   opaque
   rows_of(standing.plot, entries).first() is some(first)
     and first.plot == standing.plot

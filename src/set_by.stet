@@ -59,3 +59,26 @@ proof fn more_reaches_as_far(fewer: [Event], more: [Event], day: Date) {
 
   claim if reaches(fewer, day) { reaches(more, day) }
 }
+
+pub proof fn only_one_set_by(history: [Event], a: Expiry, b: Expiry) {
+  require is_set_by(history, a), is_set_by(history, b), a.date() == b.date()
+
+  claim is_same_row(a.set_by, b.set_by)
+
+  set_by_is_first(history, a, b)
+  set_by_is_first(history, b, a)
+}
+
+proof fn set_by_is_first(history: [Event], a: Expiry, b: Expiry) {
+  require is_set_by(history, a), is_set_by(history, b), a.date() == b.date()
+
+  claim not comes_before(a.set_by, b.set_by)
+
+  if comes_before(a.set_by, b.set_by) {
+    more_reaches_as_far(
+      history.filter(event => not comes_before(a.set_by, event)),
+      history.filter(event => comes_before(event, b.set_by)),
+      a.date(),
+    )
+  }
+}

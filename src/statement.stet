@@ -24,19 +24,74 @@ pub data Refusal { message: Text }
 
 // The file's own mistakes are for the caller to find first, with `report.standings`.
 pub fn of(entries: [Entry], name: Str, plans: [Plan], until: Date?, day: Date) -> Statement {
+  spec with_plans = entries + as_rows(plans, name, last_line_of(entries))
+  spec whole_history = report.history_of(name, with_plans)
+
+  // It's refused for just these reasons.
+  claim succeeds
+    == (entries.any(entry => report.is_same_plot(entry.plot, name))
+      and tenure.is_valid(whole_history)
+      and (until is not some(date) or tenure.can_be_renewed_to(whole_history, date)))
+
+  // It meets the report's own rule, for the file with the plans in it.
+  claim if succeeds {
+    report.is_same_plot(result.standing.plot, name)
+      and report.is_right(result.standing, with_plans, day)
+  }
+
+  // Nobody who's in the file, or in a plan, is still resting in a plot that's shown as lapsed.
+  claim if succeeds and result.standing.has_lapsed {
+    every event in whole_history { not tenure.is_resting(event, day) }
+  }
+
+  // The steps lead to that date, which is no earlier than the end of the rest.
+  claim if succeeds {
+    tenure.is_timeline_of(whole_history, result.steps)
+      and tenure.never_goes_back(result.steps)
+      and result.steps.last() is some(last)
+      and last.expiry.date() == result.standing.expiry.date()
+  }
+
+  claim if succeeds { tenure.is_end_of_rest(whole_history, result.rest_ends) }
+  claim if succeeds and result.rest_ends is some(end) { end <= result.standing.expiry.date() }
+
+  claim if succeeds { result.quote?.until == until }
+  claim if succeeds and result.quote is some(quote) {
+    tenure.is_fewest_to_hold(whole_history, quote.until, quote.years)
+  }
+
   key = names.key(name)
   in_file = entries.filter(entry => names.key(entry.plot) == key)
-  first = in_file.first() else fail Refusal { message: "no plot is named \"{name}\"" }
+  if in_file.is_empty() { fail Refusal { message: "no plot is named \"{name}\"" } }
 
-  last_line = entries.map(entry => entry.event.line).max() else panic("this plot has a row")
-  rows = in_file + as_rows(plans, first.plot, last_line)
+  last_line = last_line_of(entries)
+  rows = in_file + as_rows(plans, name, last_line)
   history = rows.map(row => row.event)
+  prove rows == report.rows_of(name, with_plans)
+  prove history == whole_history
+
   (standing, steps, rest_ends) = (
     report.standing_of(rows, day),
     tenure.timeline(history),
     tenure.rest_ends(history),
   ) catch e {
     fail refused_plan(e, history, last_line)
+  }
+
+  proof report.same_plot_same_rows(standing.plot, name, with_plans)
+  prove report.is_right(standing, with_plans, day)
+  prove if rest_ends is some(end) {
+    any event in history { tenure.is_resting(event, end) }
+  }
+
+  proof tenure.same_events_same_date(
+    history,
+    history,
+    standing.expiry,
+    steps[steps.size - 1].expiry,
+  )
+  proof if until is some(date) {
+    tenure.quoted_years_are_fewest(history, standing.expiry, date)
   }
 
   quote = until.map(date => quote_for(standing.expiry, date))
@@ -49,7 +104,21 @@ fn quote_for(expiry: Expiry, until: Date) -> Quote {
   Quote { until, years }
 }
 
+fn last_line_of(entries: [Entry]) -> Int {
+  claim every entry in entries { entry.event.line <= result }
+
+  entries.map(entry => entry.event.line).max() else 0
+}
+
 fn as_rows(plans: [Plan], plot: Str, last_line: Int) -> List<Entry> {
+  claim result.size == plans.size
+  claim every at, row in result {
+    row.plot == plot
+      and row.event.line == last_line + at + 1
+      and (row.event.date, row.event.kind, row.event.years)
+        == (plans[at].date, plans[at].kind, plans[at].years)
+  }
+
   List.filled_by(plans.size, at => {
     Plan { date, kind, years } = plans[at]
     line = last_line.checked_add(at + 1) else panic("no file has that many lines")
@@ -65,6 +134,27 @@ fn refused_plan(invalid: InvalidHistory, history: [Event], last_line: Int) -> Re
     message: "--plan would get the file refused: {describe(event, last_line)}: "
       + invalid.flaw.message,
   }
+}
+
+// The report on a file that has the plans in it says the same of this plot.
+pub proof fn agrees_with_report(
+  entries: [Entry],
+  name: Str,
+  plans: [Plan],
+  until: Date?,
+  day: Date,
+  with_plans: [Entry],
+  stated: Standing,
+  listed: Standing,
+) {
+  require with_plans == entries + as_rows(plans, name, last_line_of(entries))
+  require of(entries, name, plans, until, day) returns statement and statement.standing == stated
+  require report.standings(with_plans, day) returns plots and plots.has(listed)
+  require report.is_same_plot(listed.plot, name)
+
+  claim report.says_the_same(stated, listed)
+
+  report.only_one_is_right(stated, listed, with_plans, day)
 }
 
 fn describe(event: Event, last_line: Int) -> Text {

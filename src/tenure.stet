@@ -307,6 +307,36 @@ pub spec fn is_end_of_rest(history: [Event], end: Date?) -> Bool {
   }
 }
 
+// The last renewal in a history has no event after its day.
+spec fn is_last_renewal(renewal: Event, history: [Event]) -> Bool {
+  renewal.kind is :renewal and every event in history { event.date <= renewal.date }
+}
+
+// One more renewal for `years` is accepted and holds the plot on `day`, and no shorter one does.
+pub spec fn is_fewest_to_hold(history: [Event], day: Date, years: Years) -> Bool {
+  opaque
+  every renewal: Event {
+    if is_last_renewal(renewal, history) and renewal.years <= years {
+      is_valid(history + [renewal])
+        and reaches(history + [renewal], day) == (renewal.years == years)
+    }
+  }
+}
+
+pub spec fn can_be_renewed_to(history: [Event], day: Date) -> Bool {
+  opaque
+  any renewal: Event {
+    is_last_renewal(renewal, history)
+      and is_valid(history + [renewal])
+      and reaches(history + [renewal], day)
+  }
+}
+
+// That's all that "Set by" shows of an event.
+pub spec fn is_same_row(a: Event, b: Event) -> Bool {
+  a.date == b.date and a.kind == b.kind and a.line == b.line
+}
+
 spec fn is_in_order(events: [Event]) -> Bool {
   every j in 0..events.size {
     every i in 0..j { not comes_before(events[j], events[i]) }
