@@ -68,6 +68,30 @@ fn main() -> u8 {
     every report.standings(_, day) returned plots { io.printed() == report.format(plots, day) }
   }
 
+  // With --plot, it's the statement that the options ask for, from the same entries and day.
+  claim before statement.of(entries, name, plans, until, day) {
+    report.standings(entries, day) returned _ and any cli.read<Options> returned options {
+      options.plot is some(plot)
+        and plot.text() == name
+        and options.until == until
+        and plans.size == options.plan.size
+    }
+  }
+
+  claim if result == 0 {
+    after cli.read<Options> returned options { options.plot is none or statement.of returned _ }
+  }
+
+  claim if result == 0 {
+    every statement.of(_, _, _, _, day) returned made {
+      io.printed() == statement.format(made, day)
+    }
+  }
+
+  claim if register.read_plan failed _ or statement.of failed _ {
+    result == 2 and io.printed() == ""
+  }
+
   options = cli.read<Options>("tenure", reject_repeats: true) catch e { return cli.report(e) }
   plans = options.plan.map(plan => register.read_plan(plan)) catch e {
     return complain(2, "--plan \"{e.text}\": {e.message}")
