@@ -12,13 +12,22 @@ awk 'BEGIN {
 test "$(grep -c ' 2020-02-29  renewal .* yes$' report)" = 100000
 test "$(grep -c ' 2033-11-20  renewal .* no$' report)" = 100000
 
+"$PROGRAM" cemetery.csv --on 2027-01-06 --plot p200000 --plan 2027-01-12,burial,20 > statement
+grep -q '^2016-01-01  renewal  3  *line 500001  2020-02-29  -$' statement
+grep -q '^2027-01-12  burial  *20  *planned  *2047-01-12  adds 26y 318d$' statement
+
 # Every yearly renewal that the calendar has room for, newest first.
 awk 'BEGIN {
   print "plot,date,event,years"
   for (year = 9995; year > 2000; year--) print "A," year "-02-01,renewal,1"
   print "A,2000-02-29,lease,1"
-}' | "$PROGRAM" - > report
+}' > history.csv
+"$PROGRAM" - < history.csv > report
 grep -q '^A  *9996-02-29  renewal on 9995-02-01 (line 2)  no$' report
+
+"$PROGRAM" history.csv --plot A --until 9999-02-28 > statement
+test "$(grep -c '  renewal  1  .*  -$' statement)" = 7995
+grep -q '^Years to renew to reach 9999-02-28: 3$' statement
 
 # One bad row at the very end leaves no report at all.
 echo 'P2,2020-02-30,burial,20' >> cemetery.csv
