@@ -1,6 +1,6 @@
 # Grave tenure expiry calculator
 
-Reads a file of plot histories, and lists when each plot's lease expires, the event that set that date, and whether it has lapsed by a given day.
+Reads a file of plot histories, and lists when each plot's lease expires, the event that set that date, and whether it has lapsed by a given day. For one plot, it can also print a statement that explains its date.
 
 ## Running it
 Build it with `stet release -o out/tenure`. Save this as plots.csv, by hand or from a spreadsheet:
@@ -20,7 +20,37 @@ Then `out/tenure plots.csv --on 2027-01-06` prints:
     A-2   2030-11-20  burial on 2010-11-20 (line 4)   no
     B-7   2028-02-29  renewal on 2026-04-02 (line 7)  no
 
-Without `--on`, the day is today. A file named `-` is standard input. The exit code is 0 for a report, 1 for mistakes in the file, 2 for a wrong option or a file that can't be read, and 3 if the report couldn't be written.
+Without `--on`, the day is today. A file named `-` is standard input. The exit code is 0 for a report or a statement, 1 for mistakes in the file, 2 for a wrong option or a file that can't be read, and 3 if the output couldn't be written.
+
+## A statement for one plot
+`--plot NAME` prints one plot's statement in place of the report. With the same file, `out/tenure plots.csv --on 2027-01-06 --plot a-2 --plan 2027-01-12,burial,20 --until 2050-01-01` prints:
+
+    Plot A-2
+    Date        Event   Years  From     Expires     Note
+    1990-03-15  lease   25     line 3   2015-03-15  -
+    2010-11-20  burial  20     line 4   2030-11-20  adds 15y 250d
+    2027-01-12  burial  20     planned  2047-01-12  adds 16y 53d
+    Expires: 2047-01-12
+    Set by: burial on 2027-01-12 (planned)
+    Rest ends: 2047-01-12
+    Lapsed by 2027-01-06: no
+    Years to renew to reach 2050-01-01: 3
+
+NAME matches as names in the file do. The plot's events are listed in the order that they take effect, each with the expiry date so far. "Rest ends" is the last day of the rest period that ends latest, or `none` with no burials. A row's note is the first of these that fits:
+
+| Note | When |
+|-|-|
+| `-` | It's the first row. |
+| `no change` | The date didn't move. |
+| `adds 15y 250d` | It's a burial. Those are the most whole years by which the expiry above could be renewed without passing the new one, and the days left over. |
+| `late, still lapsed` | It's a renewal that's dated after its own row's expiry. |
+| `late` | It's a renewal that's dated after the expiry above. |
+| `-` | Otherwise. |
+
+- `--plan DATE,EVENT,YEARS` tries out an event, and is the only option that may be repeated. Plans count like rows for this plot at the end of the file, in the order given, whatever their dates. The file is never changed.
+- `--until DATE` adds the fewest whole years that one more renewal, after all of the listed events, needs for the plot to be held on that date. It's 0 if the plot is already held then.
+
+Both need `--plot`. The whole file is still checked, without the plans, so a mistake in any plot gives exit code 1 and no statement. The code is 2 if NAME matches no plot, if a plan is malformed or would get the file refused, or if `--until` is malformed or would take a renewal past the year 9999.
 
 ## The file
 It's UTF-8 text with commas between the cells, and one line for each event. Rows and columns may be in any order, and columns other than `plot`, `date`, `event` and `years` are ignored. Dates are YYYY-MM-DD, and years are whole numbers.
@@ -53,15 +83,23 @@ If the file has mistakes, they're listed by line and no plot is reported. One su
 - A term that began on February 29 ends on that day in leap years, and on February 28 in others.
 - Several short renewals end on the same date as one long one, if no lease or burial comes between any of them, the long one included. Whatever comes between, they end no earlier than the long one would if it were bought with the first of them, and no later than if it were bought with the last.
 
-**The command.** If it exits with 0, other than for `--help`, it has printed the table for that report and nothing else, for the day that `--on` gives, or else today. If a row or a history is refused, it prints nothing to standard output, and exits with 1.
+**A statement.** For the events and plans that were read:
+- Its spelling of the plot, expiry date, "Set by" and lapse are those that the report would give if the plans were rows at the end of the file. It doesn't show the plot as lapsed while anyone in it is within a rest period.
+- It lists each of the plot's events and plans once, in the order that they take effect, with the exact expiry date so far. That date never goes back, and ends as the statement's own, which is no earlier than "Rest ends".
+- "Rest ends" is the last day on which anyone in the plot is within a rest period.
+- One more renewal for the years that are quoted for `--until` would be accepted, and would hold the plot on that date. No shorter one would hold it.
+- It's refused if, and only if, no plot has the name, the plot's history with the plans would be refused, or no renewal could reach `--until`.
+
+**The command.** If it exits with 0, other than for `--help`, it has printed the table for that report, or with `--plot` that statement, and nothing else, for the day that `--on` gives, or else today. If a row or a history in the file is refused, it prints nothing to standard output, and exits with 1. If a plan or a statement is refused, it prints nothing there, and exits with 2.
 
 ## Where the proofs stop
 - They take "the same plot" and "looks like" from the program's own rules for names, which are only tested. Other slips, such as `01` for `O1`, make a separate plot, and go unnoticed if it has a lease too.
 - They say what an accepted file means. That a well-formed file is accepted is only tested, and so are line numbers, both in "Set by" and in messages.
-- They end at each plot's answers. Writing those into the table's columns, and the order of its plots, are only tested.
+- They end at each plot's answers. Writing those into the table's columns, and the order of its plots, are only tested. So is writing out a statement, including which rows say `planned`.
+- The arithmetic that splits what a burial adds into years and days is proved. Which note a row gets, and from which dates, is only tested.
 - They rely on Stet's libraries for CSV, dates and Unicode, which also decide what counts as a space or a capital.
 
 ## What's only tested
-Besides those: reading the options and the file's bytes, finding today's date, the wording of mistakes, and exit codes 2 and 3.
+Besides those: reading the options, the plans and the file's bytes, finding today's date, the wording of mistakes, exit code 3, and the other causes of exit code 2.
 
-The tests compare whole reports, with every column and every refusal for a missing or late lease, against a separate model. They check on generated files that each line is a blank, one event or one mistake, and they run the built program on 200,000 plots. None of the rules above depends on a check of the answer at run time.
+The tests compare whole reports, with every column and every refusal for a missing or late lease, against a separate model. They do the same for whole statements, with plans, notes and `--until`. They check on generated files that each line is a blank, one event or one mistake, and they run the built program on 200,000 plots. None of the rules above depends on a check of the answer at run time.
