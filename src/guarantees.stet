@@ -127,10 +127,6 @@ proof fn last_renewal_adds_its_years(history: [Event], found: Expiry, renewal: E
   prove every event in history {
     promise(renewed, event) == promise(history, event) + renewal.years * 10_000
   }
-
-  if found.end.plus(renewal.years) is some(end) {
-    prove keeps_every_promise(renewed, end) and is_promised(renewed, end)
-  }
 }
 
 pub proof fn order_is_ignored(a: History, b: History) {

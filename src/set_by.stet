@@ -66,7 +66,7 @@ pub proof fn only_one_set_by(history: [Event], a: Expiry, b: Expiry) {
   claim is_same_row(a.set_by, b.set_by)
 
   set_by_is_first(history, a, b)
-  set_by_is_first(history, b, a)
+  set_by_is_first(history, b, a)  // So neither comes before the other.
 }
 
 proof fn set_by_is_first(history: [Event], a: Expiry, b: Expiry) {

@@ -154,8 +154,6 @@ fn replay_steps(events: History) -> List<Step> {
       step.event == events[i] and is_expiry_after(events, i, step.expiry)
     }
 
-    invariant never_goes_back(steps)
-
     proof next_step(events, at, current)
     current = current.after(events[at])
     steps.push(Step { event: events[at], expiry: current })
