@@ -1,19 +1,22 @@
 # Notes
 
 ## Open questions
-None.
+- **Is it right that an unpaid burial still holds the plot for its whole rest period?** The ticket "Unpaid fees buy no time" counts any unpaid event as 0 years. For a burial, that would show a plot as lapsed while someone in it is resting, against SPEC.md and rules 1, 2 and 10. So the rules are kept: an unpaid burial is noted as `unpaid`, and gives the same dates as a paid one. Later renewals add to the end of its rest period too, or the years quoted for `--until` wouldn't be enough (rule 9). With a 25-year lease from 2000 and an unpaid 20-year rest from 2010, the plot expires in 2030 and not 2025, and a paid 10-year renewal in 2020 takes it to 2040 and not 2035.
 
 ## Rules that must always hold
-1. A plot is never reported as lapsed while anyone in it is within a rest period.
-2. A burial never shortens a lease, and extends it if the rest period would outlast it.
+1. A plot is never reported as lapsed while anyone in it is within a rest period, whether or not the burial was paid for.
+2. A burial, paid or not, never shortens a lease, and extends it if the rest period would outlast it.
 3. A term that began on February 29 ends on February 29 whenever it ends in a leap year.
-4. Several short renewals end on the same date as one long one, if no lease or burial comes between any of them, the long one included. Whatever comes between, they end no earlier than the long one would if it were bought with the first of them, and no later than if it were bought with the last.
+4. Several short paid renewals end on the same date as one long one, if no lease or burial comes between any of them, the long one included. Whatever comes between, they end no earlier than the long one would if it were bought with the first of them, and no later than if it were bought with the last.
 5. The order of the file's rows doesn't change any expiry date.
 6. No row is passed over unread: each one below the headings that isn't blank is exactly one event. If any row can't be understood, no plot is reported, since that row might be a burial.
 7. Each plot is listed once, with the date and the "Set by" of its own events, and is marked as lapsed on just the days after that date.
 8. A statement's expiry date, "Set by" and lapse are those that the report would give if the plans were in the file.
 9. The years quoted for `--until` are enough, and one fewer would not be.
 10. Down a statement the expiry date never goes back, and it ends no earlier than "Rest ends".
+11. An unpaid lease or renewal buys no time: the expiry date is worked out as if its years were 0.
+12. Marking a row as unpaid never makes a plot expire later.
+13. A file with no `paid` column, or with only `yes` and blanks in it, has every row's years counted in full.
 
 ## Other rules
 ### Settled by the owner
@@ -39,9 +42,10 @@ None.
 - A burial holds the plot even if it's dated before the first lease, or after a lapse.
 - A renewal that's dated before the plot's first lease is refused, and so is an expiry past the year 9999.
 - A length may be 0, but not blank.
+- An unpaid lease or renewal is judged like one for 0 years. So an unpaid renewal before the first lease is refused, but neither can run past the year 9999, as an unpaid burial can. An unpaid lease that's dated after a lapse moves the expiry to its own date, and later renewals count from there.
 - Two identical renewal rows are two renewals.
 - Blank rows are skipped, even above the headings. A row is blank if its cells, however many, hold only spaces.
-- Headings and events may have capitals. Only the four headings that are read may not be repeated.
+- Headings and events may have capitals. Only the five headings that are read may not be repeated.
 - Mistakes in a plot's history are listed once every row can be read and no names look alike. A row that isn't valid CSV, or has too few or too many cells, is the last one that's checked.
 
 ### Statements
