@@ -9,7 +9,7 @@ import ./anniversary { Anniversary, Years }
 pub type Kind = lease | burial | renewal
 
 // A burial's `years` is its rest period. `line` is where the event is in the clerk's file.
-pub data Event { date: Date, kind: Kind, years: Years, line: Int }
+pub data Event { date: Date, kind: Kind, years: Years, is_paid: Bool = true, line: Int }
 
 // `set_by` is the last event that moved the expiry date.
 pub data Expiry { end: Anniversary, set_by: Event }
@@ -198,7 +198,9 @@ fn Expiry.after(self, event: Event) -> Expiry {
 }
 
 fn Event.counted_from(self, start: Anniversary) -> Anniversary {
-  start.plus(@years) else fail InvalidHistory { line: @line, flaw: :past_calendar }
+  // An unpaid fee buys no time, but a rest period isn't bought: the grave can't be disturbed.
+  years: Years = if @is_paid or @kind is :burial { @years } else { 0 }
+  start.plus(years) else fail InvalidHistory { line: @line, flaw: :past_calendar }
 }
 
 // The rules, for proofs.

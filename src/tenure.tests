@@ -130,3 +130,39 @@ test "the rest ends with the period that ends latest, which needn't be the last 
   expect rest_ends(history([lease, "burial 2004-02-29 21", "burial 2010-01-01 10"]))
     == date("2025-02-28")
 }
+
+test "an unpaid renewal leaves the date where it was, however long it is" {
+  (lease, unpaid) = ("lease 2000-02-29 25", "unpaid renewal 2025-01-10 {each(1, 9999)}")
+  expect outcome([lease, unpaid]) == "2025-02-28 by line 1"
+  expect outcome([lease, unpaid, "renewal 2026-04-02 3"]) == "2028-02-29 by line 3"
+}
+
+test "an unpaid lease runs out on the day that it starts, and is still a lease" {
+  unpaid = "unpaid lease 2020-05-01 {each(25, 9999)}"
+  expect outcome([unpaid]) == "2020-05-01 by line 1"
+  expect outcome([unpaid, "renewal 2021-05-01 5"]) == "2025-05-01 by line 2"
+  expect outcome(["lease 2000-06-01 25", unpaid]) == "2025-06-01 by line 1"
+  expect outcome(["lease 1950-06-01 25", unpaid]) == "2020-05-01 by line 2"
+}
+
+test "an unpaid burial still holds the plot for its rest period, and renewals add to that" {
+  (lease, burial) = ("lease 2000-06-01 25", "unpaid burial 2010-03-04 20")
+  expect outcome([lease, burial]) == "2030-03-04 by line 2"
+  expect outcome(["unpaid {lease}", burial]) == "2030-03-04 by line 2"
+  expect outcome([lease, burial, "renewal 2020-01-01 10"]) == "2040-03-04 by line 3"
+  expect outcome([lease, "unpaid burial 2001-03-04 20"]) == "2025-06-01 by line 1"
+  expect rest_ends(history([lease, burial])) == date("2030-03-04")
+}
+
+test "an unpaid event can still get a history refused" {
+  lease = "lease 2000-06-01 25"
+  expect outcome([lease, "unpaid renewal 2000-05-31 5"]) fails InvalidHistory {
+    line: 2,
+    flaw: :renewal_too_early,
+  }
+
+  expect outcome([lease, "unpaid burial 2010-03-04 8000"]) fails InvalidHistory {
+    line: 2,
+    flaw: :past_calendar,
+  }
+}
