@@ -12,6 +12,8 @@ import ./statement
 // Lists when each cemetery plot's lease expires, what set that date, and whether it has lapsed.
 // FILE is CSV with the headings plot,date,event,years. An event is a lease, a renewal or a burial,
 // whose years are its rest period. Dates are written as YYYY-MM-DD.
+// FILE may also have a paid column, with yes, no or a blank, which means yes. An unpaid lease or
+// renewal counts as 0 years. An unpaid burial still holds the plot for its whole rest period.
 data Options {
   file: cli.FileOrDash,  // the plot histories, or - for standard input
   on: Date?,             // the day to check for lapses (default: today)

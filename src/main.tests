@@ -306,7 +306,7 @@ test "the help explains a statement's options" with scenarios {
 }
 
 // Runs the command on a file with these contents.
-fn expect_statement(file: Str, options: Str, stdout: Str) {
+fn expect_output(file: Str, options: Str, stdout: Str) {
   scenarios.run(main, autostart: false, files: [("plots.csv", file)], () => {
     expect run_command("plots.csv --on 2027-01-06 {options}") == CommandResult { stdout }
   })
@@ -333,7 +333,7 @@ test "a statement shows what a planned burial adds, and the years to renew" with
     Years to renew to reach 2050-01-01: 3
 
     """
-  expect_statement(file, "--plot a-2 --plan 2027-01-12,burial,20 --until 2050-01-01", expected)
+  expect_output(file, "--plot a-2 --plan 2027-01-12,burial,20 --until 2050-01-01", expected)
 }
 
 test "a statement lists events in the order that they take effect" with scenarios {
@@ -362,7 +362,7 @@ test "a statement lists events in the order that they take effect" with scenario
     Years to renew to reach 2026-04-30: 0
 
     """
-  expect_statement(file, "--plot 'row  4' --until 2026-04-30", expected)
+  expect_output(file, "--plot 'row  4' --until 2026-04-30", expected)
 }
 
 test "a statement marks late renewals" with scenarios {
@@ -388,7 +388,7 @@ test "a statement marks late renewals" with scenarios {
     Years to renew to reach 2027-01-06: 8
 
     """
-  expect_statement(file, "--plot C-3 --until 2027-01-06", expected)
+  expect_output(file, "--plot C-3 --until 2027-01-06", expected)
 }
 
 test "a statement counts February 29 as a renewal does" with scenarios {
@@ -409,7 +409,7 @@ test "a statement counts February 29 as a renewal does" with scenarios {
     Years to renew to reach 2032-02-29: 5
 
     """
-  expect_statement(file, "--plot B-7 --plan 2008-02-28,burial,20 --until 2032-02-29", expected)
+  expect_output(file, "--plot B-7 --plan 2008-02-28,burial,20 --until 2032-02-29", expected)
 }
 
 test "a planned burial comes before a planned renewal on its day" with scenarios {
@@ -434,7 +434,7 @@ test "a planned burial comes before a planned renewal on its day" with scenarios
     Years to renew to reach 2028-02-29: 1
 
     """
-  expect_statement(
+  expect_output(
     file,
     "--plot B-7 --plan 2026-02-28,renewal,1 --plan 2026-02-28,burial,0 --until 2028-02-29",
     expected,
@@ -451,5 +451,84 @@ test "no statement follows another plot's mistake, a wrong name or a refused pla
   with_tool(() => {
     result = run_command("- --on 2027-01-06 {options}", input: file + more)
     expect result.exit_code == exit_code and result.stdout == "" and result.stderr.contains(named)
+  })
+}
+
+test "an unpaid renewal buys no time in the report" with scenarios {
+  file = """
+    plot,date,event,years,paid
+    A-1,1995-06-01,lease,30,yes
+    A-1,2025-05-20,renewal,10,no
+    A-2,1995-06-01,lease,30,
+    A-2,2025-05-20,renewal,10, YES\u{20}
+    B-7,2000-02-29,lease,25,
+    B-7,2025-01-10,renewal,1, No\u{20}
+    B-7,2026-04-02,renewal,3,yes
+
+    """
+  expected = """
+    Plot  Expires     Set by                          Lapsed by 2027-01-06
+    A-1   2025-06-01  lease on 1995-06-01 (line 2)    yes
+    A-2   2035-06-01  renewal on 2025-05-20 (line 5)  no
+    B-7   2028-02-29  renewal on 2026-04-02 (line 8)  no
+
+    """
+  expect_output(file, "", expected)
+}
+
+test "a plot whose lease is unpaid is listed, and expires as the lease starts" with scenarios {
+  file = """
+    Paid,plot,date,event,years
+    no,C-1,2027-01-06,lease,25
+    no,C-2,2027-01-05,lease,25
+    no,C-3,2020-05-01,lease,25
+    yes,C-3,2021-05-01,renewal,5
+
+    """
+  expected = """
+    Plot  Expires     Set by                          Lapsed by 2027-01-06
+    C-1   2027-01-06  lease on 2027-01-06 (line 2)    no
+    C-2   2027-01-05  lease on 2027-01-05 (line 3)    yes
+    C-3   2025-05-01  renewal on 2021-05-01 (line 5)  yes
+
+    """
+  expect_output(file, "", expected)
+}
+
+test "a plot isn't lapsed while someone whose burial is unpaid is resting in it" with scenarios {
+  file = "plot,date,event,years,paid\nA-2,1990-03-15,lease,25,yes\nA-2,2010-11-20,burial,20,no\n"
+  expected = """
+    Plot  Expires     Set by                         Lapsed by 2027-01-06
+    A-2   2030-11-20  burial on 2010-11-20 (line 3)  no
+
+    """
+  expect_output(file, "", expected)
+}
+
+test "a wrong paid cell, a wrong unpaid row or a second paid column is a mistake" with scenarios {
+  start = "plot,date,event,years,paid\nA-1,1995-06-01,lease,30,yes\n"
+  (input, message) = each(
+    (
+      start + "A-1,2025-05-20,renewal,10,120.00\n",
+      `line 3: paid must be yes, no or blank, not "120.00"`,
+    ),
+    (
+      start + "A-1,2025-05-20,renewal,,no\n",
+      `line 3: years must be a whole number from 0 to 9999, not ""`,
+    ),
+    (
+      "plot,date,event,years,paid,PAID\nA-1,1995-06-01,lease,30,yes,no\n",
+      "line 1: two columns have the same name",
+    ),
+  )
+  with_tool(() => {
+    expect run_command("- --on 2027-01-06", input: input)
+      == CommandResult { exit_code: 1, stderr: "tenure: {message}\n" }
+  })
+}
+
+test "the help explains the paid column" with scenarios {
+  with_tool(() => {
+    expect run_command("--help").stdout.contains("a paid column")
   })
 }

@@ -21,8 +21,9 @@ pub data Mistake { line: Int, message: Text }
 pub data InvalidFile { mistakes: List<Mistake> }
 
 // Where the header puts each column, and how many cells it has.
-data Columns { plot: Size, date: Size, event: Size, years: Size, count: Size }
-  where plot < count and date < count and event < count and years < count
+data Columns { plot: Size, date: Size, event: Size, years: Size, paid: Size?, count: Size }
+  where plot < count and date < count and event < count and years < count,
+    paid is not some(at) or at < count
 
 pub fn read(text: Str) -> List<Entry> {
   // Each row after the header that isn't blank becomes one entry, which says what the row does.
@@ -77,7 +78,7 @@ pub fn read_plan(text: Str) -> Plan {
   row = "plot,{text}"
   var rows = csv.reader(row, ',')
   is_row = rows.next() catch _ { false }
-  columns = Columns { plot: 0, date: 1, event: 2, years: 3, count: 4 }
+  columns = Columns { plot: 0, date: 1, event: 2, years: 3, paid: none, count: 4 }
   if not is_row or rows.row.size != columns.count { fail malformed }
 
   entry = read_entry(rows.row, columns, rows.line) catch mistake {
@@ -131,13 +132,18 @@ fn read_header(cells: [Text], line: Size) -> Columns {
     date: find_column(headings, "date", line),
     event: find_column(headings, "event", line),
     years: find_column(headings, "years", line),
+    paid: find_optional_column(headings, "paid", line),
     count: cells.size,
   }
 }
 
 fn find_column(headings: [Text], name: Str, line: Size) -> Size {
+  find_optional_column(headings, name, line) else fail missing_column(name, line)
+}
+
+fn find_optional_column(headings: [Text], name: Str, line: Size) -> Size? {
   if headings.count(heading => heading == name) > 1 { fail csv_mistake(:duplicate_column, line) }
-  headings.find(name) else fail missing_column(name, line)
+  headings.find(name)
 }
 
 fn read_entry(cells: [Text], columns: Columns, line: Size) -> Entry {
@@ -161,7 +167,10 @@ fn read_entry(cells: [Text], columns: Columns, line: Size) -> Entry {
   years = parse_years(years_cell)
     else fail wrong_cell(line, "years", "a whole number from 0 to 9999", years_cell)
 
-  Entry { plot, event: Event { date, kind, years, line } }
+  paid_cell = if columns.paid is some(at) { unicode.trim(cells[at]) } else { "" }
+  is_paid = parse_paid(paid_cell) else fail wrong_cell(line, "paid", "yes, no or blank", paid_cell)
+
+  Entry { plot, event: Event { date, kind, years, is_paid, line } }
 }
 
 // CSV would read two stray quotes, such as ditto marks, as one cell that holds the rows between
@@ -175,6 +184,11 @@ fn check_one_line(cells: [Text], line: Int) {
 }
 
 fn parse_years(text: Str) -> Years? { Years.of(try text.parse_digits(10)) }
+
+fn parse_paid(text: Str) -> Bool? {
+  if text.is_empty() or text.equals_no_case_ascii("yes") { return true }
+  if text.equals_no_case_ascii("no") { false } else { none }
+}
 
 fn csv_mistake(kind: csv.ErrorKind, line: Int) -> Mistake {
   Mistake { line, message: "{kind.message()}" }

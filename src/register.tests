@@ -78,6 +78,26 @@ test "the headings are required" {
   expect mistakes("plot,date,event,years,Years\n") == ["1: two columns have the same name"]
 }
 
+test "a paid cell is yes, no or blank, whatever its capitals and spaces" {
+  (cell, is_paid) = each(
+    ("yes", true),
+    (" YES\u{a0}", true),
+    ("", true),
+    (" \t", true),
+    ("no", false),
+    (`" No "`, false),
+  )
+  event = Event { date: date("2000-01-01"), kind: :lease, years: 5, is_paid, line: 2 }
+  expect read("plot,date, {each("paid", "PAID")} ,event,years\nA,2000-01-01,{cell},lease,5")
+    == [Entry { plot: "A", event }]
+}
+
+test "whether a fee was paid is never guessed" {
+  cell = each("y", "n", "true", "0", "120.00", "not yet", "yes no", "-", "n\u{43e}")
+  expect mistakes("plot,date,event,years,paid\nA,2000-01-01,lease,5,{cell}")
+    == ["2: paid must be yes, no or blank, not \"{cell}\""]
+}
+
 test "columns that aren't read may share a heading" {
   event = Event { date: date("2000-01-01"), kind: :lease, years: 5, line: 2 }
   expect read("plot,date,event,years,Name,name\nA,2000-01-01,lease,5,Ann Ng,Maria Rossi")
@@ -107,11 +127,19 @@ table Blank  | text: Str {
   few_commas | " ,"
 }
 
-type Column = plot | date | event | years
-data Row { name: Name, day: Date, kind: Kind, years: Years }
+table Fee | cell: Str | is_paid: Bool {
+  paid    | "Yes"     | true
+  blank   | ""        | true
+  unpaid  | " no"     | false
+}
+
+type Column = plot | date | event | years | paid
+data Row { name: Name, day: Date, kind: Kind, years: Years, fee: Fee }
 type Line = good(Row) | repeated(Row) | spoiled(Row, Column) | blank(Blank)
 
-fn Row.cells(self) -> List<Text> { [@name.cell, "{@day}", @kind.name, "{@years}", "a note"] }
+fn Row.cells(self) -> List<Text> {
+  [@name.cell, "{@day}", @kind.name, "{@years}", @fee.cell, "a note"]
+}
 
 // Moves the first few cells to the end, so that each column is tried in each place.
 fn rotated(cells: [Text], shift: u8) -> Text {
@@ -124,19 +152,23 @@ test "each line is a blank, one event or one mistake" (
   shift: u8,
   is_crlf: Bool,
   is_ended: Bool,
+  has_paid: Bool,
 ) {
-  var file: List<Text> = [rotated(["plot", "date", "event", "years", "note"], shift)]
+  fee_heading = if has_paid { "paid" } else { "fee" }  // Under any other heading, it isn't read.
+  var file: List<Text> = [rotated(["plot", "date", "event", "years", fee_heading, "note"], shift)]
   var entries = List<Entry>(), bad_lines = List<Int>()
   for line in lines {
     match line {
       :good(row) | :repeated(row) => for _ in 0..if line is :repeated(_) { 2 } else { 1 } {
         file.push(rotated(row.cells(), shift))
-        event = Event { date: row.day, kind: row.kind, years: row.years, line: file.size }
+        is_paid = row.fee.is_paid or not has_paid
+        event = Event { date: row.day, kind: row.kind, years: row.years, is_paid, line: file.size }
         entries.push(Entry { plot: row.name.plot, event })
       }
+      :spoiled(_, :paid) if not has_paid => {}
       :spoiled(row, column) => {
         var cells = row.cells()
-        cells[Int(column)] = ""
+        cells[Int(column)] = if column is :paid { "maybe" } else { "" }
         file.push(rotated(cells, shift))
         bad_lines.push(file.size)
       }
