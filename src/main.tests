@@ -532,3 +532,66 @@ test "the help explains the paid column" with scenarios {
     expect run_command("--help").stdout.contains("a paid column")
   })
 }
+
+test "a statement lists an unpaid renewal, and counts plans and --until without it" with scenarios {
+  file = """
+    plot,date,event,years,paid
+    A-1,1995-06-01,lease,30,yes
+    A-1,2025-05-20,renewal,10,no
+
+    """
+  expected = """
+    Plot A-1
+    Date        Event    Years  From     Expires     Note
+    1995-06-01  lease    30     line 2   2025-06-01  -
+    2025-05-20  renewal  10     line 3   2025-06-01  unpaid
+    2027-01-06  renewal  5      planned  2030-06-01  late
+    Expires: 2030-06-01
+    Set by: renewal on 2027-01-06 (planned)
+    Rest ends: none
+    Lapsed by 2027-01-06: no
+    Years to renew to reach 2040-01-01: 10
+
+    """
+  expect_output(file, "--plot A-1 --plan 2027-01-06,renewal,5 --until 2040-01-01", expected)
+}
+
+test "a statement shows what a burial adds to an unpaid lease" with scenarios {
+  file = """
+    plot,date,event,years,paid
+    D-4,2010-03-01,lease,25,no
+    D-4,2010-03-11,burial,20,yes
+    D-4,2026-12-01,renewal,5,no
+
+    """
+  expected = """
+    Plot D-4
+    Date        Event    Years  From    Expires     Note
+    2010-03-01  lease    25     line 2  2010-03-01  unpaid
+    2010-03-11  burial   20     line 3  2030-03-11  adds 20y 10d
+    2026-12-01  renewal  5      line 4  2030-03-11  unpaid
+    Expires: 2030-03-11
+    Set by: burial on 2010-03-11 (line 3)
+    Rest ends: 2030-03-11
+    Lapsed by 2027-01-06: no
+
+    """
+  expect_output(file, "--plot D-4", expected)
+}
+
+test "a statement marks an unpaid burial, and keeps its rest period" with scenarios {
+  file = "plot,date,event,years,paid\nA-2,1990-03-15,lease,25,yes\nA-2,2010-11-20,burial,20,no\n"
+  expected = """
+    Plot A-2
+    Date        Event   Years  From    Expires     Note
+    1990-03-15  lease   25     line 2  2015-03-15  -
+    2010-11-20  burial  20     line 3  2030-11-20  unpaid
+    Expires: 2030-11-20
+    Set by: burial on 2010-11-20 (line 3)
+    Rest ends: 2030-11-20
+    Lapsed by 2027-01-06: no
+    Years to renew to reach 2040-01-01: 10
+
+    """
+  expect_output(file, "--plot A-2 --until 2040-01-01", expected)
+}

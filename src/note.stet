@@ -2,10 +2,12 @@
 import ./anniversary { Span }
 import ./tenure { Expiry, Step }
 
-pub type Note = plain | no_change | adds(Span) | still_lapsed | late
+pub type Note = unpaid | plain | no_change | adds(Span) | still_lapsed | late
 
 // `above` is the expiry before this step, or none on the first row.
 pub fn of(step: Step, above: Expiry?) -> Note {
+  if not step.event.is_paid { return :unpaid }
+
   before = above else return :plain
   if step.expiry.date() <= before.date() { return :no_change }
 
@@ -20,6 +22,7 @@ pub fn of(step: Step, above: Expiry?) -> Note {
 
 pub fn Note.text(self) -> Text {
   match self {
+    :unpaid => "unpaid"
     :plain => "-"
     :no_change => "no change"
     :adds(span) => "adds {span.years}y {span.days}d"

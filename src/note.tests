@@ -5,7 +5,7 @@ fn notes(lines: [Str]) -> List<Text> {
   List.filled_by(steps.size, at => of(steps[at], steps.get(at - 1)?.expiry).text())
 }
 
-test "the first row has no note, whatever it is" {
+test "a first row that's paid has no note, whatever it is" {
   expect notes(["lease 2000-06-01 0"]) == ["-"]
   expect notes(["burial 2000-05-28 20", "lease 2000-06-01 25"]) == ["-", "-"]
 }
@@ -37,4 +37,15 @@ test "a renewal is late from the day after an expiry" {
 
 test "a new lease is never late" {
   expect notes(["lease 1950-06-01 25", "lease 1990-02-03 25"]) == ["-", "-"]
+}
+
+test "unpaid takes the place of any other note, even on the first row" {
+  event = each(
+    "lease 2030-01-01 25",
+    "burial 2005-06-01 20",
+    "burial 2010-06-01 20",
+    "renewal 2030-01-01 1",
+  )
+  expect notes(["unpaid lease 2000-06-01 25"]) == ["unpaid"]
+  expect notes(["lease 2000-06-01 25", "unpaid {event}"]) == ["-", "unpaid"]
 }
