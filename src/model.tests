@@ -18,9 +18,23 @@ pub table MonthDay | text: Str {
   year_end         | "12-31"
 }
 
+pub table Fee | cell: Str {
+  blank       | ""
+  paid        | "yes"
+  unpaid      | "no"
+}
+
 pub type Year = Int where 2092 <= it <= 2108
 pub type Length = Int where 0 <= it <= 12
-pub data Row { plot: Plot, year: Year, day: MonthDay, kind: tenure.Kind, years: Length }
+
+pub data Row {
+  plot: Plot,
+  year: Year,
+  day: MonthDay,
+  kind: tenure.Kind,
+  years: Length,
+  fee: Fee = :blank,
+}
 
 pub fn real_day(year: Int, month_day: Str) -> Text {
   is_leap = if year % 100 == 0 { year % 400 == 0 } else { year % 4 == 0 }
@@ -29,7 +43,12 @@ pub fn real_day(year: Int, month_day: Str) -> Text {
 
 pub fn Row.date(self) -> Text { real_day(@year, @day.text) }
 
-pub fn Row.line(self) -> Text { "{@plot.spelling},{@date()},{@kind.name},{@years}\n" }
+fn Row.cells(self) -> Text { "{@plot.spelling},{@date()},{@kind.name},{@years}" }
+
+// An unpaid lease or renewal is as if its years were 0. A rest period doesn't depend on its fee.
+fn Row.counted(self) -> Int {
+  if @fee is :unpaid and @kind is :lease | :renewal { 0 } else { @years }
+}
 
 // Each lease and burial makes a promise: its own years, plus those of every renewal from its day
 // on. The plot expires when the last promise runs out. This needs no sorting and no running state.
@@ -38,7 +57,8 @@ pub fn model_expiry(rows: [Row]) -> Text {
   for row in rows {
     if row.kind is :renewal { continue }
     renewed = rows.filter(other => other.kind is :renewal and other.date() >= row.date())
-    promise = real_day(row.year + row.years + renewed.sum(other => other.years), row.date()[5..])
+    years = row.counted() + renewed.sum(other => other.counted())
+    promise = real_day(row.year + years, row.date()[5..])
     if promise > latest { latest = promise }
   }
 
@@ -94,8 +114,13 @@ pub fn model_report(rows: [Row], day: Str) -> List<Text>? {
   lines
 }
 
+// The paid column is left out if there's nothing to put in it.
 pub fn as_file(rows: [Row]) -> Text {
-  "plot,date,event,years\n" + rows.map(row => row.line()).join("")
+  if rows.all(row => row.fee is :blank) {
+    return "plot,date,event,years\n" + rows.map(row => "{row.cells()}\n").join("")
+  }
+
+  "plot,date,event,years,paid\n" + rows.map(row => "{row.cells()},{row.fee.cell}\n").join("")
 }
 
 // Returns the lines with a bar between the columns.

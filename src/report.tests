@@ -18,6 +18,12 @@ test "reports match the model, in any order" (history: List<Row>, year: Year, on
   expect reported(rows, day) is not none
   expect reported(rows, day) == model_report(rows, day)
   expect reported(rows.reversed(), day) == model_report(rows.reversed(), day)
+
+  // With only yes and blanks, it's the report on a file that has no paid column.
+  all_paid = rows.map(row => Row { ..row, fee: if row.fee is :unpaid { :paid } else { row.fee } })
+  no_column = rows.map(row => Row { ..row, fee: :blank })
+  expect reported(no_column, day) == model_report(no_column, day)
+  expect reported(all_paid, day) == reported(no_column, day)
 }
 
 test "a file is refused just when the model refuses it" (rows: List<Row>) {
@@ -32,6 +38,8 @@ test "ties around February 29 match the model" {
       for years in [0, 1, 4] {
         events.push(Row { plot: :first, year: 2092, day, kind, years })
       }
+
+      events.push(Row { plot: :first, year: 2092, day, kind, years: 1, fee: :unpaid })
     }
   }
 

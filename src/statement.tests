@@ -9,6 +9,7 @@ fn renewed(rows: [Row], years: Int) -> Text {
 }
 
 fn model_note(above: [Row], row: Row) -> Text {
+  if row.fee is :unpaid { return "unpaid" }
   if above.is_empty() { return "-" }
   (before, after) = (model_expiry(above), model_expiry(above + [row]))
   if after == before { return "no change" }
@@ -76,10 +77,16 @@ test "statements match the model" (
     file.push(Row { plot, year: 2092, day: :new_year, kind: :lease, years: 1 })
   }
 
-  plans = tried.map(row => Row { ..row, plot: :first })
+  plans = tried.map(row => Row { ..row, plot: :first, fee: :paid })
   (last_day, day) = (real_day(until.0 + 16, until.1.text), real_day(on.0, on.1.text))
   expect stated(file, plans, last_day, day) is not none
   expect stated(file, plans, last_day, day) == model_statement(file, plans, last_day, day)
+
+  // With only yes and blanks, it's the statement from a file that has no paid column.
+  all_paid = file.map(row => Row { ..row, fee: if row.fee is :unpaid { :paid } else { row.fee } })
+  no_column = file.map(row => Row { ..row, fee: :blank })
+  expect stated(no_column, plans, last_day, day) == model_statement(no_column, plans, last_day, day)
+  expect stated(all_paid, plans, last_day, day) == stated(no_column, plans, last_day, day)
 }
 
 // This also has the plans that are refused, since a renewal may come before the file's lease.
