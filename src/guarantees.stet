@@ -14,6 +14,29 @@ pub proof fn burial_never_shortens(history: History, burial: Event, extended: Hi
   }
 }
 
+// Marking any one event as unpaid doesn't get the history refused, or make it expire later.
+pub proof fn unpaid_never_lengthens(
+  above: [Event],
+  row: Event,
+  below: [Event],
+  history: History,
+  marked: History,
+) {
+  require history == above + [row] + below, is_valid(history)
+  require marked == above + [Event { ..row, is_paid: false }] + below
+
+  claim is_valid(marked)
+  claim expiry(marked).date() <= expiry(history).date()
+
+  prove every day: Date {
+    years_renewed_since(marked, day) <= years_renewed_since(history, day)
+  }
+
+  prove promise(marked, Event { ..row, is_paid: false }) <= promise(history, row)
+  prove keeps_every_promise(history, expiry(history).end)
+  prove keeps_every_promise(marked, expiry(history).end)
+}
+
 pub proof fn leap_day_returns(history: History) {
   require is_valid(history)
   require every event in history {
@@ -34,7 +57,7 @@ pub proof fn short_renewals_add_up(
 ) {
   require with_short == history + short, with_long == history + [long]
   require is_valid(with_short), is_valid(with_long)
-  require long.kind is :renewal, long.years == short.sum(renewal => renewal.years)
+  require long.kind is :renewal, years_counted(long) == short.sum(renewal => years_counted(renewal))
   require every renewal in short {
     renewal.kind is :renewal and every event in history {
       event.kind is :renewal or (event.date <= renewal.date) == (event.date <= long.date)
@@ -63,7 +86,7 @@ pub proof fn short_renewals_are_bounded(
 ) {
   require with_short == history + short, with_long == history + [long]
   require is_valid(with_short), is_valid(with_long)
-  require long.kind is :renewal, long.years == short.sum(renewal => renewal.years)
+  require long.kind is :renewal, years_counted(long) == short.sum(renewal => years_counted(renewal))
   require every renewal in short { renewal.kind is :renewal }
 
   claim if every renewal in short { long.date <= renewal.date } {

@@ -29,10 +29,13 @@ spec fn is_header(row: [List<u8>], columns: Columns) -> Bool {
     and heading(row[columns.date]) == "date"
     and heading(row[columns.event]) == "event"
     and heading(row[columns.years]) == "years"
+    and every at, cell in row { (heading(cell) == "paid") == (columns.paid == at) }
 }
 
-spec fn has_one_column(cells: [Text], name: Str) -> Bool {
-  cells.count(cell => unicode.name_key(cell) == name) == 1
+spec fn has_one_column(cells: [Text], name: Str) -> Bool { count_columns(cells, name) == 1 }
+
+spec fn count_columns(cells: [Text], name: Str) -> Int {
+  cells.count(cell => unicode.name_key(cell) == name)
 }
 
 spec fn says(row: [List<u8>], columns: Columns, entry: Entry) -> Bool {
@@ -43,6 +46,15 @@ spec fn says(row: [List<u8>], columns: Columns, entry: Entry) -> Bool {
     and trimmed(row[columns.date]) == "{entry.event.date}"
     and trimmed(row[columns.event]).lower_ascii() == entry.event.kind.name
     and is_number(trimmed(row[columns.years]), entry.event.years)
+    and if columns.paid is some(at) {
+      is_answer(trimmed(row[at]), entry.event.is_paid)
+    } else {
+      entry.event.is_paid
+    }
+}
+
+spec fn is_answer(text: [u8], is_paid: Bool) -> Bool {
+  if is_paid { text.size == 0 or text.lower_ascii() == "yes" } else { text.lower_ascii() == "no" }
 }
 
 spec fn is_number(text: [u8], number: Int) -> Bool {

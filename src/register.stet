@@ -122,7 +122,8 @@ fn read_header(cells: [Text], line: Size) -> Columns {
       and has_one_column(cells, "plot")
       and has_one_column(cells, "date")
       and has_one_column(cells, "event")
-      and has_one_column(cells, "years"))
+      and has_one_column(cells, "years")
+      and count_columns(cells, "paid") <= 1)
 
   check_one_line(cells, line)
 
@@ -142,6 +143,12 @@ fn find_column(headings: [Text], name: Str, line: Size) -> Size {
 }
 
 fn find_optional_column(headings: [Text], name: Str, line: Size) -> Size? {
+  claim succeeds == (headings.count(heading => heading == name) <= 1)
+  claim if succeeds { result is not some(at) or at < headings.size }
+  claim if succeeds {
+    every at, heading in headings { (heading == name) == (result == at) }
+  }
+
   if headings.count(heading => heading == name) > 1 { fail csv_mistake(:duplicate_column, line) }
   headings.find(name)
 }

@@ -114,6 +114,7 @@ fn as_rows(plans: [Plan], plot: Str, last_line: Int) -> List<Entry> {
   claim result.size == plans.size
   claim every at, row in result {
     row.plot == plot
+      and row.event.is_paid
       and row.event.line == last_line + at + 1
       and (row.event.date, row.event.kind, row.event.years)
         == (plans[at].date, plans[at].kind, plans[at].years)

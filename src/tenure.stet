@@ -208,20 +208,30 @@ fn Event.counted_from(self, start: Anniversary) -> Anniversary {
 // Writes a day as the number YYYYMMDD, which works for February 29 in any year.
 spec fn stamp(year: Int, month: Int, day: Int) -> Int { year * 10_000 + month * 100 + day }
 
-// A day is within the rest period if, that many years earlier, it wasn't yet past the burial.
+// A day is within the rest period if, that many years earlier, it wasn't yet past the burial. That
+// doesn't depend on whether its fee was paid.
 pub spec fn is_resting(burial: Event, day: Date) -> Bool {
   burial.kind is :burial
     and stamp(day.year - burial.years, day.month, day.day)
       <= stamp(burial.date.year, burial.date.month, burial.date.day)
 }
 
+// An unpaid lease or renewal is as if its years were 0.
+spec fn years_counted(event: Event) -> Int {
+  if event.kind is :lease | :renewal and not event.is_paid { 0 } else { event.years }
+}
+
 spec fn years_renewed_since(history: [Event], day: Date) -> Int {
-  history.sum(event => if event.kind is :renewal and event.date >= day { event.years } else { 0 })
+  history.sum(event => if event.kind is :renewal and event.date >= day {
+    years_counted(event)
+  } else {
+    0
+  })
 }
 
 // A lease or a burial promises its own years, plus those of every renewal from its day on.
 spec fn promise(history: [Event], event: Event) -> Int {
-  year = event.date.year + event.years + years_renewed_since(history, event.date)
+  year = event.date.year + years_counted(event) + years_renewed_since(history, event.date)
   stamp(year, event.date.month, event.date.day)
 }
 
@@ -307,9 +317,11 @@ pub spec fn is_end_of_rest(history: [Event], end: Date?) -> Bool {
   }
 }
 
-// The last renewal in a history has no event after its day.
+// The renewal that's quoted is paid for, and has no event after its day.
 spec fn is_last_renewal(renewal: Event, history: [Event]) -> Bool {
-  renewal.kind is :renewal and every event in history { event.date <= renewal.date }
+  renewal.kind is :renewal
+    and renewal.is_paid
+    and every event in history { event.date <= renewal.date }
 }
 
 // One more renewal for `years` is accepted and holds the plot on `day`, and no shorter one does.
@@ -353,7 +365,8 @@ proof fn next_event(events: [Event], at: Int) {
   require is_in_order(events), 0 <= at < events.size
   claim if events[at].kind is :renewal {
     every event in events[..at] {
-      promise(events[..at + 1], event) == promise(events[..at], event) + events[at].years * 10_000
+      promise(events[..at + 1], event)
+        == promise(events[..at], event) + years_counted(events[at]) * 10_000
     }
   } else {
     years_renewed_since(events[..at + 1], events[at].date) == 0 and every event in events[..at] {
