@@ -16,6 +16,16 @@ test "$(grep -c ' 2033-11-20  renewal .* no$' report)" = 100000
 grep -q '^2016-01-01  renewal  3  *line 500001  2020-02-29  -$' statement
 grep -q '^2027-01-12  burial  *20  *planned  *2047-01-12  adds 26y 318d$' statement
 
+# With nothing paid, only the rest periods hold any plot.
+sed -e '1s/$/,paid/' -e '2,$s/$/,no/' cemetery.csv > unpaid.csv
+"$PROGRAM" unpaid.csv --on 2027-01-06 > report
+test "$(grep -c ' 1992-02-29  lease .* yes$' report)" = 100000
+test "$(grep -c ' 2030-11-20  burial .* no$' report)" = 100000
+
+"$PROGRAM" unpaid.csv --on 2027-01-06 --plot p199999 > statement
+test "$(grep -c '  unpaid$' statement)" = 3
+grep -q '^Expires: 2030-11-20$' statement
+
 # Every yearly renewal that the calendar has room for, newest first.
 awk 'BEGIN {
   print "plot,date,event,years"
