@@ -40,6 +40,7 @@ NAME matches as names in the file do. The plot's events are listed in the order 
 
 | Note | When |
 |-|-|
+| `unpaid` | Its `paid` cell is `no`. It's still listed with the years that its row gives. |
 | `-` | It's the first row. |
 | `no change` | The date didn't move. |
 | `adds 15y 250d` | It's a burial. Those are the most whole years by which the expiry above could be renewed without passing the new one, and the days left over. |
@@ -47,13 +48,13 @@ NAME matches as names in the file do. The plot's events are listed in the order 
 | `late` | It's a renewal that's dated after the expiry above. |
 | `-` | Otherwise. |
 
-- `--plan DATE,EVENT,YEARS` tries out an event, and is the only option that may be repeated. Plans count like rows for this plot at the end of the file, in the order given, whatever their dates. The file is never changed.
-- `--until DATE` adds the fewest whole years that one more renewal, after all of the listed events, needs for the plot to be held on that date. It's 0 if the plot is already held then.
+- `--plan DATE,EVENT,YEARS` tries out an event, and is the only option that may be repeated. Plans count like paid rows for this plot at the end of the file, in the order given, whatever their dates. The file is never changed.
+- `--until DATE` adds the fewest whole years that one more paid renewal, after all of the listed events, needs for the plot to be held on that date. It's 0 if the plot is already held then.
 
 Both need `--plot`. The whole file is still checked, without the plans, so a mistake in any plot gives exit code 1 and no statement. The code is 2 if NAME matches no plot, if a plan is malformed or would get the file refused, or if `--until` is malformed or would take a renewal past the year 9999.
 
 ## The file
-It's UTF-8 text with commas between the cells, and one line for each event. Rows and columns may be in any order, and columns other than `plot`, `date`, `event` and `years` are ignored. Dates are YYYY-MM-DD, and years are whole numbers.
+It's UTF-8 text with commas between the cells, and one line for each event. Rows and columns may be in any order, and columns other than `plot`, `date`, `event`, `years` and `paid` are ignored. Dates are YYYY-MM-DD, and years are whole numbers.
 
 | Event | What its years do |
 |-|-|
@@ -63,31 +64,40 @@ It's UTF-8 text with commas between the cells, and one line for each event. Rows
 
 A plot is still held on its expiry date, and has lapsed from the next day. **February 28 stands in for February 29** outside leap years. Every event counts, even one that's dated after `--on`.
 
+The `paid` column may be left out. Each of its cells is `yes`, `no` or blank, whatever its capitals or the spaces around it, and a blank means `yes`. Anything else is a mistake. A row that's marked `no` is checked like any other.
+
+| Event | If it's marked `no` |
+|-|-|
+| `lease` | Its years count as 0, so it runs out on the day that it starts. It's still the plot's lease. |
+| `renewal` | Its years count as 0, so the date stays where it was. |
+| `burial` | **Its rest period still counts in full,** since the grave can't be disturbed whoever has paid. Every date is the same as if it were paid. |
+
 If the file has mistakes, they're listed by line and no plot is reported. One such mistake is two plots whose names look alike, such as a Latin and a Cyrillic `A-1`. NOTES.md has the finer rules.
 
 **A mistyped year, or a file that's cut short, can go unnoticed.** A burial that's dated `1020` for `2020` is accepted, and so is a file that has lost its last rows, or whose last `20` was cut to `2`. Either can show a plot as lapsed while someone in it is still within a rest period, so check the records before a grave is disturbed.
 
 ## What's proved
-**Reading the file.** If a file is accepted, each row below the headings that isn't blank has become exactly one event, with the plot, date, kind and years that its cells give. No line is hidden inside another row's quotes.
+**Reading the file.** If a file is accepted, each row below the headings that isn't blank has become exactly one event, with the plot, date, kind and years that its cells give. It's unpaid if, and only if, the file has a `paid` column and its cell there says `no`. No line is hidden inside another row's quotes.
 
 **The report.** For the events that were read:
 - Every plot is listed exactly once, spelled as in its first row, and no other plot is.
-- A plot isn't marked as lapsed while anyone who's buried under its name, or under one that looks like it, is within a rest period.
-- Each plot's expiry date is exact, and comes from its own events. Each lease and burial promises its own years, plus those of every renewal from its day on, and the plot expires when the last promise runs out. It's marked as lapsed on just the days after that.
+- A plot isn't marked as lapsed while anyone who's buried under its name, or under one that looks like it, is within a rest period, even if the burial is unpaid.
+- Each plot's expiry date is exact, and comes from its own events. Each lease and burial promises its own years, plus those of every renewal from its day on, and the plot expires when the last promise runs out. An unpaid lease or renewal counts as 0 years there, and every other row counts in full. The plot is marked as lapsed on just the days after that.
 - "Set by" is the event of that plot with which its history first reaches that date.
 - The order of the rows changes no expiry date and no lapse.
 - The report is refused if, and only if, two plots' names look alike, or some plot has no lease, has a renewal before its first lease, or runs past the year 9999.
 
 **One plot's date.** For every history that's accepted:
-- Adding a burial never makes the expiry date earlier.
+- Adding a burial, paid or not, never makes the expiry date earlier.
+- Marking an event as unpaid never makes the expiry date later, or gets the history refused.
 - A term that began on February 29 ends on that day in leap years, and on February 28 in others.
-- Several short renewals end on the same date as one long one, if no lease or burial comes between any of them, the long one included. Whatever comes between, they end no earlier than the long one would if it were bought with the first of them, and no later than if it were bought with the last.
+- Several short paid renewals end on the same date as one long one, if no lease or burial comes between any of them, the long one included. Whatever comes between, they end no earlier than the long one would if it were bought with the first of them, and no later than if it were bought with the last.
 
 **A statement.** For the events and plans that were read:
 - Its spelling of the plot, expiry date, "Set by" and lapse are those that the report would give if the plans were rows at the end of the file. It doesn't show the plot as lapsed while anyone in it is within a rest period.
 - It lists each of the plot's events and plans once, in the order that they take effect, with the exact expiry date so far. That date never goes back, and ends as the statement's own, which is no earlier than "Rest ends".
 - "Rest ends" is the last day on which anyone in the plot is within a rest period.
-- One more renewal for the years that are quoted for `--until` would be accepted, and would hold the plot on that date. No shorter one would hold it.
+- One more paid renewal for the years that are quoted for `--until` would be accepted, and would hold the plot on that date. No shorter one would hold it.
 - It's refused if, and only if, no plot has the name, the plot's history with the plans would be refused, or no renewal could reach `--until`.
 
 **The command.** If it exits with 0, other than for `--help`, it has printed the table for that report, or with `--plot` that statement, and nothing else, for the day that `--on` gives, or else today. If a row or a history in the file is refused, it prints nothing to standard output, and exits with 1. If a plan or a statement is refused, it prints nothing there, and exits with 2.
@@ -102,4 +112,4 @@ If the file has mistakes, they're listed by line and no plot is reported. One su
 ## What's only tested
 Besides those: reading the options, the plans and the file's bytes, finding today's date, the wording of mistakes, exit code 3, and the other causes of exit code 2.
 
-The tests compare whole reports, with every column and every refusal for a missing or late lease, against a separate model. They do the same for whole statements, with plans, notes and `--until`. They check on generated files that each line is a blank, one event or one mistake, and they run the built program on 200,000 plots. None of the rules above depends on a check of the answer at run time.
+The tests compare whole reports, with every column and every refusal for a missing or late lease, against a separate model. They do the same for whole statements, with plans, notes and `--until`. Both are tried with unpaid rows, and check that a `paid` column with only `yes` and blanks prints the same as none. They check on generated files that each line is a blank, one event or one mistake, and they run the built program on 200,000 plots. None of the rules above depends on a check of the answer at run time.
