@@ -9,8 +9,9 @@ proof fn first_to_reach(events: [Event], at: Int, found: Expiry) {
 
   spec earlier = events.filter(event => comes_before(event, found.set_by))
   prove events == events[..at] + events[at..]
-  prove every event in events[at..] { not comes_before(event, found.set_by) }
   prove earlier == events[..at].filter(event => comes_before(event, found.set_by))
+
+  // Leaving out the events that tie with it can only lose renewals.
   prove every day: Date {
     years_renewed_since(earlier, day) <= years_renewed_since(events[..at], day)
   }

@@ -78,10 +78,9 @@ pub fn timeline(history: History) -> List<Step> {
   check_lease(history)
 
   events = in_order(history)
-  prove events[0].kind is not :renewal
+  prove events[0].kind is not :renewal  // No renewal comes before the first lease.
   proof promises_ignore_order(events, history)
   steps = replay_steps(events)
-  prove events[..events.size] == events
   proof same_events_same_expiry(events, history, steps[events.size - 1].expiry)
   steps
 }
