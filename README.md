@@ -81,30 +81,32 @@ If the file has mistakes, they're listed by line and no plot is reported. One su
 
 **The report.** For the events that were read:
 - Every plot is listed exactly once, spelled as in its first row, and no other plot is.
-- A plot isn't marked as lapsed while anyone who's buried under its name, or under one that looks like it, is within a rest period, even if the burial is unpaid.
-- Each plot's expiry date is exact, and comes from its own events. Each lease and burial promises its own years, plus those of every renewal from its day on, and the plot expires when the last promise runs out. An unpaid lease or renewal counts as 0 years there, and every other row counts in full. The plot is marked as lapsed on just the days after that.
-- "Set by" is the event of that plot with which its history first reaches that date.
+- A plot isn't marked as lapsed while anyone who's buried under its name is within a rest period, even if the burial is unpaid.
+- Each plot's expiry date is exact, and comes from its own events. Each lease or burial holds the plot for its own years, plus those of every renewal that's dated on or after it, and the latest of those ends is the expiry date. An unpaid lease or renewal counts as 0 years, and every other row counts in full.
+- A plot is marked as lapsed on every day after its expiry date, and on no other.
+- "Set by" is the last of the plot's events that moved its expiry date.
 - The order of the rows changes no expiry date and no lapse.
-- The report is refused if, and only if, two plots' names look alike, or some plot has no lease, has a renewal before its first lease, or runs past the year 9999.
+- The report is refused if, and only if, two plots have names that the program knows to look alike, or some plot has no lease, has a renewal before its first lease, or runs past the year 9999.
 
-**One plot's date.** For every history that's accepted:
+**One plot's date.** For any plot whose events are accepted:
 - Adding a burial, paid or not, never makes the expiry date earlier.
-- Marking an event as unpaid never makes the expiry date later, or gets the history refused.
+- Marking an event as unpaid never makes the expiry date later, or gets the plot refused.
 - A term that began on February 29 ends on that day in leap years, and on February 28 in others.
-- Several short paid renewals end on the same date as one long one, if no lease or burial comes between any of them, the long one included. Whatever comes between, they end no earlier than the long one would if it were bought with the first of them, and no later than if it were bought with the last.
+- Several short paid renewals end on the same date as one long one for the same total, if no lease or burial comes between the days on which any of them is bought. If one does, they end no earlier than a long one bought on the first of their days, and no later than one bought on the last.
 
 **A statement.** For the events and plans that were read:
 - Its spelling of the plot, expiry date, "Set by" and lapse are those that the report would give if the plans were rows at the end of the file. It doesn't show the plot as lapsed while anyone in it is within a rest period.
-- It lists each of the plot's events and plans once, in the order that they take effect, with the exact expiry date so far. That date never goes back, and ends as the statement's own, which is no earlier than "Rest ends".
+- It lists each of the plot's events and plans once, in the order that they take effect, with the exact expiry date so far. That date never goes back, and the last row's is the plot's expiry date, which is no earlier than "Rest ends".
 - "Rest ends" is the last day on which anyone in the plot is within a rest period.
-- One more paid renewal for the years that are quoted for `--until` would be accepted, and would hold the plot on that date. No shorter one would hold it.
-- It's refused if, and only if, no plot has the name, the plot's history with the plans would be refused, or no renewal could reach `--until`.
+- The years that are quoted for `--until` are the fewest that hold the plot on that date, and a paid renewal for them would be accepted. **That's for a renewal dated on or after the last listed event.** One that's bought before a booked or planned burial or lease may fall short.
+- It's refused if, and only if, no plot has the name, the plot's events with the plans would be refused, or no renewal could reach `--until`.
 
-**The command.** If it exits with 0, other than for `--help`, it has printed the table for that report, or with `--plot` that statement, and nothing else, for the day that `--on` gives, or else today. If a row or a history in the file is refused, it prints nothing to standard output, and exits with 1. If a plan or a statement is refused, it prints nothing there, and exits with 2.
+**The command.** If it exits with 0, other than for `--help`, it has printed the table for that report, or with `--plot` that statement, and nothing else, for the day that `--on` gives, or else today. If a row or a plot in the file is refused, it prints nothing to standard output, and exits with 1. If a plan or a statement is refused, it prints nothing there, and exits with 2.
 
 ## Where the proofs stop
-- They take "the same plot" and "looks like" from the program's own rules for names, which are only tested. Other slips, such as `01` for `O1`, make a separate plot, and go unnoticed if it has a lease too.
-- They say what an accepted file means. That a well-formed file is accepted is only tested, and so are line numbers, both in "Set by" and in messages.
+- Which names are the same plot, and which look alike, is only tested. The program misses some that print the same, such as `Đ1` and `Ð1`, and slips such as `01` for `O1`. If each spelling has a lease, they're listed as two plots, and **a burial under one doesn't hold the other.**
+- A column is the `paid` column only if its heading is just that word, apart from capitals and the spaces around it. Under `Paid?`, or a heading with an invisible character in it, **every row counts as paid,** with no warning.
+- The proofs say what an accepted file means. That a well-formed file is accepted is only tested, and so are line numbers, both in "Set by" and in messages.
 - They end at each plot's answers. Writing those into the table's columns, and the order of its plots, are only tested. So is writing out a statement, including which rows say `planned`.
 - The arithmetic that splits what a burial adds into years and days is proved. Which note a row gets, and from which dates, is only tested.
 - They rely on Stet's libraries for CSV, dates and Unicode, which also decide what counts as a space or a capital.
