@@ -46,3 +46,49 @@ These follow README.md or NOTES.md, but could hurt someone.
 5. **A renewal that's entered twice counts twice,** with no warning.
 
 NOTES.md has these as settled, and they still hold: a burial dated `1020`, a last `20` cut to `2`, or `01` for `O1` with a lease under each, shows a plot as lapsed during a rest period. Since that was settled, a file that's cut just before its last `no` also makes that row paid.
+
+## 2027-01-06, at 590b613
+A second look at the same code, where the review above didn't go. Two more bugs: one in look-alike names, and a small one in a mistake's line number. None was found in the dates or quotes. Every run below has `--on 2027-01-06`.
+
+### What was tried
+- The released program, as README.md builds it, against tmp/main on 2,000 random statements. Each was also compared with the same file with its plans as rows, and the quoted years, and one fewer, were bought. All agreed.
+- 20,000 files with one character added, changed or lost, to see which line is blamed. None panicked, or printed a report beside a mistake.
+- Every character of Unicode 14 against its own capital, small, decomposed and ordinary-width forms, alone and inside a word. Only `ı` (above) and the obsolete `ŉ` split a plot. Then some 50 chosen pairs of names, in several scripts.
+- Plots named `-1`, `--` and `--help`; empty and non-UTF-8 arguments; named pipes, slow input and closed streams; lone CRs and other line endings; and 17 ways of setting TZ.
+- Files of odd shapes: 16,384 columns, a million blank rows, names of 400,000 accents, flags or joined emoji, 200,000 look-alike pairs, and a million events in one plot. Each took under 2 seconds.
+
+### Bug 3: an accented look-alike letter isn't refused inside a word, so a grave that's in use is shown as lapsed
+    printf 'plot,date,event,years\nΜΑΪΟΥ 1,1990-01-01,lease,20\nΜΑÏΟΥ 1,2020-01-01,lease,20\nΜΑÏΟΥ 1,2020-01-01,burial,20\n'
+
+The first name is all Greek, and its third letter is U+03AA. The others have the Latin U+00CF there, which prints the same.
+
+**Right answer:** exit 1 and no report. NOTES.md says that two plots are refused "if their names differ only in Latin, Greek or Cyrillic letters whose capitals print alike". Unlike those in bug 1, these are letters that the program knows: it refuses `Ϊ1` beside `Ï1`.
+
+**What it did:** exit 0, with no warning, though someone rests there until 2040:
+
+    ΜΑΪΟΥ 1  2010-01-01  lease on 1990-01-01 (line 2)  yes
+    ΜΑÏΟΥ 1  2040-01-01  lease on 2020-01-01 (line 3)  no
+
+The same happens with `Νότος 1` and `Νóτος 1` (Greek U+03CC and Latin U+00F3), though `ό1` beside `ó1` is refused, and so are the two words without their accents. It also happens inside a word with `Ά`/`Á`, `Έ`/`É`, `Ί`/`Í`, `Ύ`/`Ý`, `Ϋ`/`Ÿ`, and Greek `Ϊ` for Cyrillic `Ї`. It takes a lease under each spelling.
+
+### Bug 4: a quote that isn't closed is blamed on a later line that has nothing wrong with it
+    plot,date,event,years,note
+    A-1,1990-01-01,lease,20,"Rossi, Maria
+    A-2,1990-01-01,lease,20,
+    A-3,1990-01-01,lease,20,"Okafor, Ada"
+    A-4,1990-01-01,lease,20,"Li, Wei"
+
+**Right answer:** exit 1 and a mistake on line 2, the only line that's wrong. README.md says that mistakes are "listed by line", and NOTES.md that a row that isn't valid CSV "is the last one that's checked". With no quotes further down, the program does say `line 2: a quote isn't closed`.
+
+**What it did:** exit 1, with only `line 4: there's text after a cell's closing quote`. If the clerk takes the quotes and the comma out of line 4, it blames line 5. No wrong date is given, but in a file with many quoted notes she's sent from one good row to the next, and isn't told of line 2 until none is left.
+
+### For the owner to decide
+These are numbered on from the five above, which still stand.
+
+6. **Some names that print the same come from ordinary keyboards, and NOTES.md has no rule for them.** With a lease under each, they're two plots, and one is shown as lapsed while someone rests under the other. README.md warns of this in general. These look likelier than the pairs in bugs 1 and 3:
+   - A Greek section number, `Α΄ 1`, with its mark typed as U+0384, U+00B4 or U+0374.
+   - Arabic and Persian keyboards' digits, as in `ب-١٢` and `ب-۱۲`, and their letters `ي`/`ی` and `ك`/`ک`.
+   - Japanese `1〜3` and `1～3` (U+301C and U+FF5E), and nearly alike, Romanian `Ş`/`Ș` and `Nº 1`/`N° 1`.
+7. **A ditto mark is accepted as a plot's name.** Under `A,1990-01-01,lease,20`, put a lease and a 20-year burial in 2020 whose plot cell is `"`, which CSV writes as `""""`. A is shown as lapsed, and the burial holds a plot named `"`. A burial alone under the mark is refused.
+8. **A file that's all on one line can give an empty report, and exit 0.** If there's a `note` column last, and the rows are parted by U+2028, U+0085 or a literal `\n`, they're all taken as more headings. Nothing says that no plots were found.
+9. **A tab or a text-direction mark in a name can print as `�`,** as in `Row�2`, though it counts as a space or as nothing when names are matched. That spelling goes on the family's statement, and `--plot` doesn't find it if it's copied from the report.
