@@ -96,6 +96,46 @@ test "plots that differ only in Turkish or Greek capitals are refused" with scen
   })
 }
 
+// The grave has a lease under each name, and a burial under the second.
+fn expect_refused_as_alike(name: Str, alike: Str) {
+  file = header
+    + "{name},1990-01-01,lease,20\n{alike},2020-01-01,lease,20\n{alike},2020-01-01,burial,20\n"
+  stderr = "tenure: line 3: plot {alike}: it could be {name} on line 2, typed with other letters: "
+    + "copy one name over the other, or make them plainly different\n"
+  with_tool(() => {
+    expect run_command("- --on 2027-01-06", input: file) == CommandResult { exit_code: 1, stderr }
+  })
+}
+
+test "plots that differ only in an accented look-alike inside a word are refused" with scenarios {
+  (name, alike) = each(("ΜΑ\u{3aa}ΟΥ 1", "ΜΑ\u{cf}ΟΥ 1"), ("Ν\u{3cc}τος 1", "Ν\u{f3}τος 1"))
+  expect_refused_as_alike(name, alike)
+}
+
+test "plots that differ visibly in an accent, a dot or a stroke are listed apart" with scenarios {
+  file = """
+    plot,date,event,years
+    Allée 1,1990-01-01,lease,20
+    ALLEE 1,2020-01-01,lease,20
+    I-1,1991-01-01,lease,20
+    İ-1,2021-01-01,lease,20
+    D1,1992-01-01,lease,20
+    Đ1,2022-01-01,lease,20
+
+    """
+  expected = """
+    Plot     Expires     Set by                        Lapsed by 2027-01-06
+    Allée 1  2010-01-01  lease on 1990-01-01 (line 2)  yes
+    ALLEE 1  2040-01-01  lease on 2020-01-01 (line 3)  no
+    I-1      2011-01-01  lease on 1991-01-01 (line 4)  yes
+    İ-1      2041-01-01  lease on 2021-01-01 (line 5)  no
+    D1       2012-01-01  lease on 1992-01-01 (line 6)  yes
+    Đ1       2042-01-01  lease on 2022-01-01 (line 7)  no
+
+    """
+  expect_output(file, "", expected)
+}
+
 test "the day defaults to today, in the clerk's time zone" with scenarios {
   (zone_rule, offset) = each(("EAST-14", 14h), ("WEST12", -12h))
   with_tool(() => {
