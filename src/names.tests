@@ -1,3 +1,7 @@
+import ./helpers { date }
+import ./register { Entry }
+import ./report
+
 test "spellings that print alike are one plot" {
   spelling = each(
     "ROW 1",
@@ -108,6 +112,17 @@ test "an invisible character changes no key" (name: Text) {
   expect key(name + "\u{200b}") == key(name)
 }
 
+// Returns true if a cemetery with a lease under each of these names has that many plots.
+fn are_apart(spellings: [Text]) -> Bool {
+  lease = helpers.history(["lease 2000-01-01 5"])[0]
+  entries = spellings.map(plot => Entry { plot, event: lease })
+  plots = report.standings(entries, date("2027-01-06")) catch _ { return false }
+  plots.size == spellings.size
+}
+
+// Returns true if the names are one plot, or get the file refused.
+fn are_alike(a: Str, b: Str) -> Bool { not are_apart([a, b]) }
+
 // Capitals that print alike are in the same column. A dot marks a gap.
 const twins: List<Text> = [
   "ABCEHIJKMNOPSTXYZ...Ë",
@@ -120,14 +135,14 @@ test "letters are alike just when their capitals print alike" {
   for i, a in first.char_list() {
     for j, b in second.char_list() {
       if a == '.' or b == '.' { continue }
-      expect (likeness("Row {a}-1") == likeness("Row {b}-1")) == (i == j)
-      expect (likeness("{a}") == likeness(unicode.lower("{b}"))) == (i == j)
+      expect are_alike("Row {a}-1", "Row {b}-1") == (i == j)
+      expect are_alike("{a}", unicode.lower("{b}")) == (i == j)
     }
   }
 }
 
 test "a Japanese keyboard's long vowel mark is like a hyphen" {
-  expect likeness(each("Ａー１", "Aｰ1")) == likeness("A-1")
+  expect are_alike(each("Ａー１", "Aｰ1"), "A-1")
 }
 
 test "a cemetery can use every letter of its alphabet" {
@@ -138,7 +153,7 @@ test "a cemetery can use every letter of its alphabet" {
     "ABCÇDEFGĞHIİJKLMNOÖPRSŞTUÜVYZ",
   ).char_list()
   (before, after) = each(("", ""), ("", "1"), ("Blok ", "-1"))
-  expect Set.of(alphabet.map(letter => likeness("{before}{letter}{after}"))).size == alphabet.size
+  expect are_apart(alphabet.map(letter => "{before}{letter}{after}"))
 }
 
 // These languages write some capitals in their own way.
@@ -164,5 +179,59 @@ test "a word in capitals is like the same word in small letters" (
   (before, after) = each(("", ""), ("Ada ", "-1"))
   small = word.map(letter => letter.small).join("")
   capitals = word.map(letter => letter.capital).join("")
-  expect likeness("{before}{capitals}{after}") == likeness("{before}{small}{after}")
+  expect are_alike("{before}{capitals}{after}", "{before}{small}{after}")
+}
+
+// None, a grave, an acute, a breve, a dot, two dots, and two dots under an acute.
+const accents: List<Text> = [
+  "",
+  "\u{300}",
+  "\u{301}",
+  "\u{306}",
+  "\u{307}",
+  "\u{308}",
+  "\u{308}\u{301}",
+]
+
+test "letters that are alike alone are alike wherever they stand" {
+  (first, second) = (twins[each(0..3)].char_list(), twins[each(0..3)].char_list())
+  for at, twin in first {
+    if twin == '.' or second[at] == '.' { continue }
+    for accent in accents {
+      (a, b) = ("{twin}{accent}", "{second[at]}{accent}")
+      expect are_alike(a, b)
+      for (before, after) in [("Ν", "τος 1"), ("All", ""), ("", "ж"), ("Ada ", "-1")] {
+        expect are_alike("{before}{a}{after}", "{before}{b}{after}")
+      }
+
+      expect are_alike("{a}ー1", "{b}-1")
+    }
+  }
+}
+
+// Two ways to type one letter of a word.
+table Slip        | one: Str  | other: Str {
+  same            | "é"       | "É"
+  plain_twin      | "A"       | "\u{410}"
+  accented_twin   | "\u{3cc}" | "ó"
+  cyrillic_twin   | "\u{3aa}" | "\u{407}"
+  greek_capital   | "ώ"       | "Ω"
+  twin_of_small   | "ó"       | "\u{39f}"
+  twin_of_capital | "ΐ"       | "Ï"
+  turkish_capital | "i"       | "İ"
+}
+
+test "words are alike however many kinds of slip they have" (slips: List<(Slip, Bool)>) {
+  var a = "W", b = "W"
+  for (slip, is_swapped) in slips {
+    a.add(if is_swapped { slip.other } else { slip.one })
+    b.add(if is_swapped { slip.one } else { slip.other })
+  }
+
+  expect are_alike(a, b)
+}
+
+test "an accent tells words apart, unless it's one that a Greek capital drops" {
+  expect are_apart(["Allée", "ALLEE", "Allèe", "Allëe", "Зайка", "Заика", "Ёлка", "Елка"])
+  expect are_apart(["Allée Τομέας", "ALLEE Τομέας", "Νότος", "Νöτος", "Ά1", "Α1", "Ä1"])
 }
