@@ -34,6 +34,7 @@
 ### The file and the report
 - Plot names match whatever their capitals (apart from the Turkish and Greek ones below), the spaces around them, or the way an accent was typed. Invisible characters are ignored (even a soft hyphen, which some terminals show), any run of spaces of any kind is one space, any dash is a hyphen, and a curly apostrophe or quote is a straight one. Full-width `Ａ１` is `A1`, and the numeral `Ⅳ` is `IV`. `A-1`, `A 1` and `A1` are different plots.
 - Two plots are refused if their names differ only in Latin, Greek or Cyrillic letters whose capitals print alike, or in the Japanese `ー` for a hyphen. That includes `α1` beside `A1`. So are words that differ only in the dot of an i or in Greek accents, as `Işık` and `IŞIK` or `Τομέας` and `ΤΟΜΕΑΣ` do. A lone `I` and `İ` are different plots, and a lone `i` goes with `I`.
+- Letters that look alike alone do so inside a word too, with their accents, and one name may have several such slips. So `Νóτος`, with a Latin `ó`, is refused beside either `Νότος` or `ΝΟΤΟΣ`.
 - A name with nothing visible in it is refused.
 - Plots are listed in the order, and with the spelling, of their first rows.
 - "Set by" names the last event that moved the expiry date. A rest period that ends on the same day as the lease doesn't move it. Events on one day take effect as leases, burials and then renewals, each in the order of their rows.

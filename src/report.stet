@@ -85,11 +85,11 @@ fn check_look_alikes(entries: [Entry]) {
   claim succeeds == can_tell_apart(entries)
 
   var mistakes = List<Mistake>()
-  groups = entries.group_by(entry => names.likeness(entry.plot))
-  for likeness, rows in groups {
+  groups = entries.group_by(entry => names.outline(names.key(entry.plot)))
+  for outline, rows in groups {
     invariant if mistakes.is_empty() {
       every a in entries {
-        _rest.has(names.likeness(a.plot)) or every b in entries {
+        _rest.has(names.outline(names.key(a.plot))) or every b in entries {
           if is_alike(a.plot, b.plot) { is_same_plot(a.plot, b.plot) }
         }
       }
@@ -97,19 +97,64 @@ fn check_look_alikes(entries: [Entry]) {
       not can_tell_apart(entries)
     }
 
-    prove rows == entries.filter(entry => names.likeness(entry.plot) == likeness)
+    prove rows == entries.filter(entry => names.outline(names.key(entry.plot)) == outline)
 
-    first = rows[0]
-    key = names.key(first.plot)
-    other = rows.first_where(row => names.key(row.plot) != key) else continue
-    mistakes.push(Mistake {
-      line: other.event.line,
-      message: "plot {other.plot}: it could be {first.plot} on line {first.event.line}, typed with "
-        + "other letters: copy one name over the other, or make them plainly different",
-    })
+    // Nearly every outline belongs to just one plot.
+    key = names.key(rows[0].plot)
+    if rows.any(row => names.key(row.plot) != key) { mistakes.append(look_alikes(rows)) }
   }
 
   if not mistakes.is_empty() { fail InvalidFile { mistakes } }
+}
+
+// A plot's name, with the first row that has it.
+data Spelling { key: Text, glyphs: List<names.Glyph>, row: Entry }
+
+// The rows' names all have the same outline.
+fn look_alikes(rows: [Entry]) -> List<Mistake> {
+  claim result.is_empty() == every a in rows {
+    every b in rows { not are_confused(names.key(a.plot), names.key(b.plot)) }
+  }
+
+  spellings = rows
+    .group_by(row => names.key(row.plot))
+    .map((key, own) => Spelling { key, glyphs: names.glyphs(key), row: own[0] })
+  prove every row in rows {
+    any spelling in spellings { spelling.key == names.key(row.plot) }
+  }
+
+  prove every spelling in spellings {
+    spelling.glyphs == names.glyphs(spelling.key)
+      and any row in rows { spelling.key == names.key(row.plot) }
+  }
+
+  var mistakes = List<Mistake>()
+  for at, first in spellings {
+    invariant mistakes.is_empty() == every a in spellings[..at] {
+      every b in spellings { not are_confused(a.key, b.key) }
+    }
+
+    found = spellings.find_where(other => {
+      other.key != first.key and names.may_be_confused(first.glyphs, other.glyphs)
+    }) else continue
+
+    proof names.confusion_is_mutual(first.glyphs, spellings[found].glyphs)
+    prove are_confused(spellings[found].key, first.key)
+    prove if found < at {
+      spellings[..at][found] == spellings[found] and not mistakes.is_empty()
+    }
+
+    if found < at { continue }  // Names that are all alike make one mistake, with the earliest.
+
+    other = spellings[found].row
+    mistakes.push(Mistake {
+      line: other.event.line,
+      message: "plot {other.plot}: it could be {first.row.plot} on line {first.row.event.line}, "
+        + "typed with other letters: copy one name over the other, or make them plainly different",
+    })
+  }
+
+  mistakes
 }
 
 // `rows` are all of one plot's, and no others.
@@ -177,7 +222,14 @@ pub spec fn says_the_same(a: Standing, b: Standing) -> Bool {
 
 pub spec fn is_same_plot(a: Str, b: Str) -> Bool { names.key(a) == names.key(b) }
 
-spec fn is_alike(a: Str, b: Str) -> Bool { names.likeness(a) == names.likeness(b) }
+spec fn is_alike(a: Str, b: Str) -> Bool {
+  names.outline(names.key(a)) == names.outline(names.key(b))
+    and names.may_be_confused(names.glyphs(names.key(a)), names.glyphs(names.key(b)))
+}
+
+spec fn are_confused(key: Str, other_key: Str) -> Bool {
+  key != other_key and names.may_be_confused(names.glyphs(key), names.glyphs(other_key))
+}
 
 spec fn can_tell_apart(entries: [Entry]) -> Bool {
   every a in entries {
