@@ -107,6 +107,17 @@ fn expect_refused_as_alike(name: Str, alike: Str) {
   })
 }
 
+test "plots that differ only in a Vietnamese, Turkic or Kurdish twin are refused" with scenarios {
+  (name, alike) = each(
+    ("\u{110}ông 1", "\u{d0}ông 1"),
+    ("Y1", "\u{4ae}1"),
+    ("\u{18f}1", "\u{4d8}1"),
+    ("Q1", "\u{51a}1"),
+    ("I-1", "ı-1"),
+  )
+  expect_refused_as_alike(name, alike)
+}
+
 test "plots that differ only in an accented look-alike inside a word are refused" with scenarios {
   (name, alike) = each(("ΜΑ\u{3aa}ΟΥ 1", "ΜΑ\u{cf}ΟΥ 1"), ("Ν\u{3cc}τος 1", "Ν\u{f3}τος 1"))
   expect_refused_as_alike(name, alike)
