@@ -123,21 +123,26 @@ fn are_apart(spellings: [Text]) -> Bool {
 // Returns true if the names are one plot, or get the file refused.
 fn are_alike(a: Str, b: Str) -> Bool { not are_apart([a, b]) }
 
-// Capitals that print alike are in the same column. A dot marks a gap.
+// Each group's capitals print alike. README.md has the same list.
 const twins: List<Text> = [
-  "ABCEHIJKMNOPSTXYZ...Ë",
-  "ΑΒ.ΕΗΙ.ΚΜΝΟΡ.ΤΧΥΖΓΠΦ.",
-  "АВСЕНІЈКМ.ОРЅТХУ.ГПФЁ",
+  "AΑА", "BΒВ", "CС", "EΕЕ", "HΗН", "IΙІ", "JЈ", "KΚК", "MΜМ", "NΝ", "OΟО", "PΡР", "QԚ", "SЅ",
+  "TΤТ", "XΧХ", "YΥУ", "YΥҮ", "ZΖ", "ΓГ", "ΠП", "ΦФ", "ËЁ", "ĐÐ", "ƏӘ",
 ]
 
 test "letters are alike just when their capitals print alike" {
-  (first, second) = (twins[each(0..3)], twins[each(0..3)])
-  for i, a in first.char_list() {
-    for j, b in second.char_list() {
-      if a == '.' or b == '.' { continue }
-      expect are_alike("Row {a}-1", "Row {b}-1") == (i == j)
-      expect are_alike("{a}", unicode.lower("{b}")) == (i == j)
+  letters = twins.join("").char_list()
+  for a in letters {
+    for b in letters {
+      are_twins = twins.any(group => group.contains("{a}") and group.contains("{b}"))
+      expect are_alike("Row {a}-1", "Row {b}-1") == are_twins
+      expect are_alike("{a}", unicode.lower("{b}")) == are_twins
     }
+  }
+}
+
+test "every small letter in Unicode is like its own capital" {
+  for small in chars_with("Lowercase") {
+    expect are_alike("{small}-1", "{unicode.upper_char(small)}-1")
   }
 }
 
@@ -150,7 +155,9 @@ test "a cemetery can use every letter of its alphabet" {
     "ABCDEFGHIJKLMNOPQRSTUVWXYZÅÄÖ0123456789",
     "ΑΒΓΔΕΖΗΘΙΚΛΜΝΞΟΠΡΣΤΥΦΧΨΩ",
     "АБВГҐДЂЕЁЄЖЗЅИІЇЙЈКЛЉМНЊОПРСТЋУЎФХЦЧЏШЩЪЫЬЭЮЯ",
-    "ABCÇDEFGĞHIİJKLMNOÖPRSŞTUÜVYZ",
+    "АӘБВГҒДЕЁЖЗИЙКҚЛМНҢОӨПРСТУҰҮФХҺЦЧШЩЪЫІЬЭЮЯ",
+    "ABCÇDEƏFGĞHIİJKLMNOÖPQRSŞTUÜVXYZ",
+    "AĂÂBCDĐEÊGHIKLMNOÔƠPQRSTUƯVXY",
   ).char_list()
   (before, after) = each(("", ""), ("", "1"), ("Blok ", "-1"))
   expect are_apart(alphabet.map(letter => "{before}{letter}{after}"))
@@ -194,11 +201,10 @@ const accents: List<Text> = [
 ]
 
 test "letters that are alike alone are alike wherever they stand" {
-  (first, second) = (twins[each(0..3)].char_list(), twins[each(0..3)].char_list())
-  for at, twin in first {
-    if twin == '.' or second[at] == '.' { continue }
+  group = each(twins).char_list()
+  for (first, second) in group.flat_map(one => group.map(other => (one, other))) {
     for accent in accents {
-      (a, b) = ("{twin}{accent}", "{second[at]}{accent}")
+      (a, b) = ("{first}{accent}", "{second}{accent}")
       expect are_alike(a, b)
       for (before, after) in [("Ν", "τος 1"), ("All", ""), ("", "ж"), ("Ada ", "-1")] {
         expect are_alike("{before}{a}{after}", "{before}{b}{after}")
@@ -218,6 +224,8 @@ table Slip        | one: Str  | other: Str {
   greek_capital   | "ώ"       | "Ω"
   twin_of_small   | "ó"       | "\u{39f}"
   twin_of_capital | "ΐ"       | "Ï"
+  kazakh_u        | "Y"       | "\u{4ae}"
+  russian_u       | "Y"       | "\u{423}"
   turkish_capital | "i"       | "İ"
 }
 
