@@ -26,6 +26,7 @@
 - A burial comes before a renewal on the same day, so that the rest period doesn't swallow years that the family has just bought.
 - A file is refused if a plot has burials but no lease. The likeliest cause is a mistyped name, which would leave the real plot looking free.
 - A file is refused if it has both a Latin `A1` and a Greek or Cyrillic one. A cemetery that really has both must rename one.
+- The look-alikes are a fixed list, and those outside it are separate plots.
 - Names that differ visibly, however little, are different plots, as `O1` and `01`, `07` and `7`, `A-1` and `A1`, and `Allée` and `ALLEE` are. If one grave has a lease under each, a burial under one doesn't hold the other.
 - A file needn't end with a line break, so one that's cut short is read as far as it goes.
 - There's no earliest believable date. A burial that's mistyped as `1020` for `2020` is accepted, and holds nothing.
@@ -33,7 +34,7 @@
 
 ### The file and the report
 - Plot names match whatever their capitals (apart from the Turkish and Greek ones below), the spaces around them, or the way an accent was typed. Invisible characters are ignored (even a soft hyphen, which some terminals show), any run of spaces of any kind is one space, any dash is a hyphen, and a curly apostrophe or quote is a straight one. Full-width `Ａ１` is `A1`, and the numeral `Ⅳ` is `IV`. `A-1`, `A 1` and `A1` are different plots.
-- Two plots are refused if their names differ only in Latin, Greek or Cyrillic letters whose capitals print alike, or in the Japanese `ー` for a hyphen. That includes `α1` beside `A1`. So are words that differ only in the dot of an i or in Greek accents, as `Işık` and `IŞIK` or `Τομέας` and `ΤΟΜΕΑΣ` do. A lone `I` and `İ` are different plots, and a lone `i` goes with `I`.
+- Two plots are refused if their names differ only in the look-alikes that README.md lists. That includes `α1` beside `A1`. So are words that differ only in the dot of an i or in Greek accents, as `Işık` and `IŞIK` or `Τομέας` and `ΤΟΜΕΑΣ` do. A lone `I` and `İ` are different plots, a lone `i` goes with `I`, and a lone `ı` is refused beside either `i` or `I`.
 - Letters that look alike alone do so inside a word too, with their accents, and one name may have several such slips. So `Νóτος`, with a Latin `ó`, is refused beside either `Νότος` or `ΝΟΤΟΣ`.
 - A name with nothing visible in it is refused.
 - Plots are listed in the order, and with the spelling, of their first rows.

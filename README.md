@@ -72,7 +72,21 @@ The `paid` column may be left out. Each of its cells is `yes`, `no` or blank, wh
 | `renewal` | Its years count as 0, so the date stays where it was. |
 | `burial` | **Its rest period still counts in full,** since the grave can't be disturbed whoever has paid. Every date is the same as if it were paid. |
 
-If the file has mistakes, they're listed by line and no plot is reported. One such mistake is two plots whose names look alike, such as a Latin and a Cyrillic `A-1`. NOTES.md has the finer rules.
+If the file has mistakes, they're listed by line and no plot is reported. NOTES.md has the finer rules.
+
+One such mistake is two plots whose names look alike, such as a Latin and a Cyrillic `A-1`. The program knows just these look-alikes, as capitals or small letters, with or without accents, and alone or inside a word:
+
+| Between | Letters |
+|-|-|
+| Latin, Greek and Cyrillic | `A B E H I K M O P T X Y` |
+| Latin and Greek | `N Z` |
+| Latin and Cyrillic | `C J Q S Ə` |
+| Greek and Cyrillic | `Γ Π Φ` |
+| Latin and Latin | `Đ` (U+0110) and `Ð` (U+00D0), and `I` and the dotless `ı` |
+
+The Cyrillic `У` and `Ү` are each like `Y`, but not like each other. The Japanese `ー` is like a hyphen. Inside a word, the dot of a Turkish `İ` and the accents of a Greek letter don't tell names apart either.
+
+**Look-alikes outside this list are separate plots,** such as `Ş1` and `Ș1`, or `O1` and `01`. If each spelling has a lease, a burial under one doesn't hold the other.
 
 **A mistyped year, or a file that's cut short, can go unnoticed.** A burial that's dated `1020` for `2020` is accepted, and so is a file that has lost its last rows, or whose last `20` was cut to `2`. Either can show a plot as lapsed while someone in it is still within a rest period, so check the records before a grave is disturbed.
 
@@ -104,7 +118,7 @@ If the file has mistakes, they're listed by line and no plot is reported. One su
 **The command.** If it exits with 0, other than for `--help`, it has printed the table for that report, or with `--plot` that statement, and nothing else, for the day that `--on` gives, or else today. If a row or a plot in the file is refused, it prints nothing to standard output, and exits with 1. If a plan or a statement is refused, it prints nothing there, and exits with 2.
 
 ## Where the proofs stop
-- Which names are the same plot, and which look alike, is only tested. The program misses some that print the same, such as `Đ1` and `Ð1`, and slips such as `01` for `O1`. If each spelling has a lease, they're listed as two plots, and **a burial under one doesn't hold the other.**
+- Which names are the same plot, and which look alike, is only tested. No list of look-alikes can be complete, and the proofs say nothing of those outside the one above.
 - A column is the `paid` column only if its heading is just that word, apart from capitals and the spaces around it. Under `Paid?`, or a heading with an invisible character in it, **every row counts as paid,** with no warning.
 - The proofs say what an accepted file means. That a well-formed file is accepted is only tested, and so are line numbers, both in "Set by" and in messages.
 - They end at each plot's answers. Writing those into the table's columns, and the order of its plots, are only tested. So is writing out a statement, including which rows say `planned`.

@@ -56,7 +56,9 @@ pub fn may_be_confused(a: [Glyph], b: [Glyph]) -> Bool {
   if a.size != b.size { return false }
 
   for at, letter in a {
-    if letter.accents == b[at].accents and (letter.bare == 'ı') == (b[at].bare == 'ı') { continue }
+    // Both of these are like a Y, but Kazakh and Mongolian use them as two letters.
+    if (letter.bare, b[at].bare) is ('у', 'ү') | ('ү', 'у') { return false }
+    if letter.accents == b[at].accents { continue }
 
     // A lone letter keeps its accents, since a Turkish cemetery may have blocks I and İ.
     are_in_words = is_in_word(a, at) and is_in_word(b, at)
@@ -100,11 +102,13 @@ fn passes_for_greek(letter: Glyph, greek: Glyph) -> Bool {
   true
 }
 
-// Takes a small Greek or Cyrillic letter to the Latin one whose capital prints the same.
+// Takes a small letter to the Latin one whose capital prints the same. README.md lists them.
 table twin(letter: Char) -> Char {
   'α' or 'а' => 'a'
   'β' or 'в' => 'b'
   'с'        => 'c'
+  'ð'        => 'đ'
+  'ә'        => 'ə'
   'ε' or 'е' => 'e'
   'η' or 'н' => 'h'
   'ι' or 'і' => 'i'
@@ -115,10 +119,12 @@ table twin(letter: Char) -> Char {
   'ν'        => 'n'
   'ο' or 'о' => 'o'
   'ρ' or 'р' => 'p'
+  'ԛ'        => 'q'
   'ѕ'        => 's'
   'τ' or 'т' => 't'
   'χ' or 'х' => 'x'
   'υ' or 'у' => 'y'
+  'ү'        => 'y'
   'ζ'        => 'z'
   'γ'        => 'г'  // These three have no Latin twin.
   'π'        => 'п'
