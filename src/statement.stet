@@ -60,6 +60,11 @@ pub fn of(entries: [Entry], name: Str, plans: [Plan], until: Date?, day: Date) -
     tenure.is_fewest_to_hold(whole_history, quote.until, quote.years)
   }
 
+  // A family that buys the quoted years when the statement tells it to gets what it paid for.
+  claim if succeeds and result.quote is some(quote) and quote.years > 0 {
+    tenure.is_held_if_renewed(whole_history, day, quote.years, quote.until)
+  }
+
   key = names.key(name)
   in_file = entries.filter(entry => names.key(entry.plot) == key)
   if in_file.is_empty() { fail Refusal { message: "no plot is named \"{name}\"" } }

@@ -50,18 +50,31 @@ fn model_statement(file: [Row], plans: [Row], until: Str, day: Str) -> List<Text
   var years = 0
   while renewed(above, years) < until { years += 1 }
 
-  lines + [
+  lines += [
     "Expires: {expires}",
     "Set by: {set_by}",
     "Rest ends: {rests.max() else "none"}",
     "Lapsed by {day}: {lapsed}",
     "Years to renew to reach {until}: {years}",
   ]
+
+  still_to_come = above.filter(row => row.kind is :lease | :burial and row.date() > day)
+  if years > 0 and still_to_come.map(row => row.date()).max() is some(latest) {
+    lines.push("Renew on or after: {latest}")
+  }
+
+  lines
 }
 
+fn as_plan(row: Row) -> Text { "{row.date()},{row.kind.name},{row.years}" }
+
 fn stated(file: [Row], plans: [Row], until: Str, day: Str) -> List<Text>? {
+  printed(file, plans.map(as_plan), until, day)
+}
+
+fn printed(file: [Row], plans: [Text], until: Str, day: Str) -> List<Text>? {
   entries = register.read(model.as_file(file))
-  read_plans = plans.map(row => register.read_plan("{row.date()},{row.kind.name},{row.years}"))
+  read_plans = plans.map(plan => register.read_plan(plan))
   statement = of(entries, "a1", read_plans, date(until), date(day)) catch _ { return none }
   model.with_bars(format(statement, date(day)))
 }
@@ -87,6 +100,36 @@ test "statements match the model" (
   no_column = file.map(row => Row { ..row, fee: :blank })
   expect stated(no_column, plans, last_day, day) == model_statement(no_column, plans, last_day, day)
   expect stated(all_paid, plans, last_day, day) == stated(no_column, plans, last_day, day)
+}
+
+// What follows the colon, in the line that starts with `label`.
+fn answer(lines: [Text], label: Str) -> Text? {
+  line = try lines.first_where(line => line.starts_with(label))
+  "{line.split_text(": ").last() else ""}"
+}
+
+// The family knows only what's printed. The lease may be booked too, and not have begun.
+test "the quoted years hold the plot when they're bought as the statement says" (
+  lease: Row,
+  others: List<Row>,
+  in_file: Bool,
+  until: (Year, MonthDay),
+  on: (Year, MonthDay),
+) {
+  events = others
+    .filter(row => row.kind is not :renewal or row.date() >= lease.date())
+    .map(row => Row { ..row, plot: :first })
+  file = [Row { ..lease, plot: :first, kind: :lease }] + if in_file { events } else { [] }
+  plans: List<Text> = if in_file { [] } else { events.map(as_plan) }
+  (last_day, day) = (real_day(until.0 + 16, until.1.text), real_day(on.0, on.1.text))
+
+  quoted = printed(file, plans, last_day, day) else panic("no renewal is before the lease")
+  years = answer(quoted, "Years to renew") else panic("that was asked for")
+  if years == "0" { return }
+
+  bought = "{answer(quoted, "Renew on or after") else day},renewal,{years}"
+  after = printed(file, plans + [bought], last_day, day) else []
+  expect answer(after, "Expires") is some(expires) and expires >= last_day
 }
 
 // This also has the plans that are refused, since a renewal may come before the file's lease.

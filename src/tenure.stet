@@ -334,6 +334,15 @@ pub spec fn is_fewest_to_hold(history: [Event], day: Date, years: Years) -> Bool
   }
 }
 
+// A paid renewal for `years` that's dated `bought` is accepted, and holds the plot on `day`.
+pub spec fn is_held_if_renewed(history: [Event], bought: Date, years: Years, day: Date) -> Bool {
+  opaque
+  every line: Int {
+    renewed = history + [Event { date: bought, kind: :renewal, years, line }]
+    is_valid(renewed) and reaches(renewed, day)
+  }
+}
+
 pub spec fn can_be_renewed_to(history: [Event], day: Date) -> Bool {
   opaque
   any renewal: Event {
