@@ -12,7 +12,7 @@
 6. No row is passed over unread: each one below the headings that isn't blank is exactly one event. If any row can't be understood, no plot is reported, since that row might be a burial.
 7. Each plot is listed once, with the date and the "Set by" of its own events, and is marked as lapsed on just the days after that date.
 8. A statement's expiry date, "Set by" and lapse are those that the report would give if the plans were in the file.
-9. The years quoted for `--until` are enough, and one fewer would not be.
+9. The years quoted for `--until` are enough, and one fewer would not be. If they're above 0, they hold the plot on that date when they're bought on the "Renew on or after" date, or on the given day when there's no such line.
 10. Down a statement the expiry date never goes back, and it ends no earlier than "Rest ends".
 11. An unpaid lease or renewal buys no time: the expiry date is worked out as if its years were 0.
 12. Marking a row as unpaid never makes a plot expire later.

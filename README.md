@@ -35,6 +35,7 @@ Without `--on`, the day is today. A file named `-` is standard input. The exit c
     Rest ends: 2047-01-12
     Lapsed by 2027-01-06: no
     Years to renew to reach 2050-01-01: 3
+    Renew on or after: 2027-01-12
 
 NAME matches as names in the file do. The plot's events are listed in the order that they take effect, each with the expiry date so far. "Rest ends" is the last day of the rest period that ends latest, or `none` with no burials. A row's note is the first of these that fits:
 
@@ -49,7 +50,7 @@ NAME matches as names in the file do. The plot's events are listed in the order 
 | `-` | Otherwise. |
 
 - `--plan DATE,EVENT,YEARS` tries out an event, and is the only option that may be repeated. Plans count like paid rows for this plot at the end of the file, in the order given, whatever their dates. The file is never changed.
-- `--until DATE` adds the fewest whole years that one more paid renewal, after all of the listed events, needs for the plot to be held on that date. It's 0 if the plot is already held then.
+- `--until DATE` adds the fewest whole years that one more paid renewal needs for the plot to be held on that date. It's 0 if the plot is already held then. **Years that are bought before a lease or a burial may add nothing,** since it can cover them anyway. So if any years are needed, and a listed lease or burial is dated after the given day, the statement ends with "Renew on or after" and the date of the latest one, whether or not it's planned, is paid or moved the expiry date.
 
 Both need `--plot`. The whole file is still checked, without the plans, so a mistake in any plot gives exit code 1 and no statement. The code is 2 if NAME matches no plot, if a plan is malformed or would get the file refused, or if `--until` is malformed or would take a renewal past the year 9999.
 
@@ -112,7 +113,8 @@ The Cyrillic `У` and `Ү` are each like `Y`, but not like each other. The Japan
 - Its spelling of the plot, expiry date, "Set by" and lapse are those that the report would give if the plans were rows at the end of the file. It doesn't show the plot as lapsed while anyone in it is within a rest period.
 - It lists each of the plot's events and plans once, in the order that they take effect, with the exact expiry date so far. That date never goes back, and the last row's is the plot's expiry date, which is no earlier than "Rest ends".
 - "Rest ends" is the last day on which anyone in the plot is within a rest period.
-- The years that are quoted for `--until` are the fewest that hold the plot on that date, and a paid renewal for them would be accepted. **That's for a renewal dated on or after the last listed event.** One that's bought before a booked or planned burial or lease may fall short.
+- The years that are quoted for `--until` are the fewest that hold the plot on that date, and a paid renewal for them would be accepted. That's for a renewal dated on or after every listed lease and burial.
+- Quoted years above 0 hold the plot on the `--until` date if they're bought on the "Renew on or after" date, or on the given day if there's none. There's such a date if, and only if, years are needed and a listed lease or burial is dated after the given day, and it's that of the latest one.
 - It's refused if, and only if, no plot has the name, the plot's events with the plans would be refused, or no renewal could reach `--until`.
 
 **The command.** If it exits with 0, other than for `--help`, it has printed the table for that report, or with `--plot` that statement, and nothing else, for the day that `--on` gives, or else today. If a row or a plot in the file is refused, it prints nothing to standard output, and exits with 1. If a plan or a statement is refused, it prints nothing there, and exits with 2.

@@ -138,6 +138,23 @@ pub proof fn quoted_years_are_fewest(history: [Event], found: Expiry, day: Date)
   }
 }
 
+// Once no lease or burial is still to come, the quoted years can be bought.
+pub proof fn quoted_years_hold(
+  history: [Event],
+  day: Date,
+  last: Date?,
+  years: Years,
+  until: Date,
+) {
+  require is_last_to_come(history, day, last), is_fewest_to_hold(history, until, years)
+
+  claim is_held_if_renewed(history, last else day, years, until)
+
+  prove every line: Int {
+    is_last_renewal(Event { date: last else day, kind: :renewal, years, line }, history)
+  }
+}
+
 proof fn last_renewal_adds_its_years(history: [Event], found: Expiry, renewal: Event, day: Date) {
   require is_valid(history), is_expiry_of(history, found), is_last_renewal(renewal, history)
 
@@ -148,7 +165,8 @@ proof fn last_renewal_adds_its_years(history: [Event], found: Expiry, renewal: E
 
   spec renewed = history + [renewal]
   prove every event in history {
-    promise(renewed, event) == promise(history, event) + renewal.years * 10_000
+    event.kind is :renewal
+      or promise(renewed, event) == promise(history, event) + renewal.years * 10_000
   }
 }
 

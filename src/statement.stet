@@ -17,7 +17,11 @@ pub data Statement {
 }
 
 // How many years one more renewal needs, for the plot to be held on `until`.
-pub data Quote { until: Date, years: Years }
+pub data Quote {
+  until: Date,
+  years: Years,
+  not_before: Date?,  // This is none if they can be bought on the given day, or none are needed.
+}
 
 // Why a statement can't be made from a file that has no mistakes.
 pub data Refusal { message: Text }
@@ -62,7 +66,16 @@ pub fn of(entries: [Entry], name: Str, plans: [Plan], until: Date?, day: Date) -
 
   // A family that buys the quoted years when the statement tells it to gets what it paid for.
   claim if succeeds and result.quote is some(quote) and quote.years > 0 {
-    tenure.is_held_if_renewed(whole_history, day, quote.years, quote.until)
+    tenure.is_held_if_renewed(whole_history, quote.not_before else day, quote.years, quote.until)
+  }
+
+  // It's told to wait only for a lease or a burial that's still to come, and then for the latest.
+  claim if succeeds and result.quote is some(quote) {
+    if quote.years > 0 {
+      tenure.is_last_to_come(whole_history, day, quote.not_before)
+    } else {
+      quote.not_before is none
+    }
   }
 
   key = names.key(name)
@@ -99,14 +112,19 @@ pub fn of(entries: [Entry], name: Str, plans: [Plan], until: Date?, day: Date) -
     tenure.quoted_years_are_fewest(history, standing.expiry, date)
   }
 
-  quote = until.map(date => quote_for(standing.expiry, date))
+  quote = until.map(date => quote_for(history, standing.expiry, date, day))
+  proof if quote is some(Quote { until: date, years, not_before }) and years > 0 {
+    tenure.quoted_years_hold(history, day, not_before, years, date)
+  }
+
   Statement { standing, steps, rest_ends, last_line, quote }
 }
 
-fn quote_for(expiry: Expiry, until: Date) -> Quote {
+fn quote_for(history: [Event], expiry: Expiry, until: Date, day: Date) -> Quote {
   years = expiry.end.years_to_reach(until)
     else fail Refusal { message: "--until {until}: a renewal would have to run past the year 9999" }
-  Quote { until, years }
+  not_before = if years > 0 { tenure.last_to_come(history, day) } else { none }
+  Quote { until, years, not_before }
 }
 
 fn last_line_of(entries: [Entry]) -> Int {
@@ -194,8 +212,9 @@ pub fn format(statement: Statement, day: Date) -> Text {
   text.add("Set by: {describe(standing.expiry.set_by, last_line)}\n")
   text.add(if rest_ends is some(end) { "Rest ends: {end}\n" } else { "Rest ends: none\n" })
   text.add("Lapsed by {day}: {if standing.has_lapsed { "yes" } else { "no" }}\n")
-  if quote is some(Quote { until, years }) {
+  if quote is some(Quote { until, years, not_before }) {
     text.add("Years to renew to reach {until}: {years}\n")
+    if not_before is some(date) { text.add("Renew on or after: {date}\n") }
   }
 
   text

@@ -98,6 +98,15 @@ pub fn rest_ends(history: [Event]) -> Date? {
   burials.map(burial => burial.counted_from(Anniversary.of(burial.date)).date()).max()
 }
 
+// The date of the latest lease or burial after `day`, if there is one. It may cover the years that
+// are renewed before it, so that they add nothing.
+pub fn last_to_come(history: [Event], day: Date) -> Date? {
+  claim is_last_to_come(history, day, result)
+
+  to_come = history.filter(event => event.kind is not :renewal and event.date > day)
+  to_come.map(event => event.date).max()
+}
+
 fn in_order(history: History) -> History {
   history.sorted_by(event => (event.date, Int(event.kind), event.line))
 }
@@ -316,11 +325,23 @@ pub spec fn is_end_of_rest(history: [Event], end: Date?) -> Bool {
   }
 }
 
-// The renewal that's quoted is paid for, and has no event after its day.
+// A lease or a burial is still to come on each day from `day` that's before `last`, and on no
+// other.
+pub spec fn is_last_to_come(history: [Event], day: Date, last: Date?) -> Bool {
+  opaque
+  every now: Date {
+    if now >= day {
+      (last is some(date) and now < date)
+        == any event in history { event.kind is :lease | :burial and event.date > now }
+    }
+  } and (last is not some(date) or date > day)
+}
+
+// The renewal that's quoted is paid for, and has no lease or burial after its day.
 spec fn is_last_renewal(renewal: Event, history: [Event]) -> Bool {
   renewal.kind is :renewal
     and renewal.is_paid
-    and every event in history { event.date <= renewal.date }
+    and every event in history { event.kind is :renewal or event.date <= renewal.date }
 }
 
 // One more renewal for `years` is accepted and holds the plot on `day`, and no shorter one does.

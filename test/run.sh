@@ -39,6 +39,9 @@ grep -q '^A  *9996-02-29  renewal on 9995-02-01 (line 2)  no$' report
 test "$(grep -c '  renewal  1  .*  -$' statement)" = 7995
 grep -q '^Years to renew to reach 9999-02-28: 3$' statement
 
+"$PROGRAM" history.csv --on 2027-01-06 --plot A --plan 2030-05-01,burial,1 --until 9999-02-28 > statement
+test "$(tail -n 1 statement)" = 'Renew on or after: 2030-05-01'
+
 # One bad row at the very end leaves no report at all.
 echo 'P2,2020-02-30,burial,20' >> cemetery.csv
 code=0
