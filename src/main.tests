@@ -606,6 +606,22 @@ test "an unpaid renewal buys no time in the report" with scenarios {
   expect_output(file, "", expected)
 }
 
+test "an unpaid renewal buys no time under a heading with something invisible" with scenarios {
+  headings = each("ye\u{200b}ars,\u{feff}paid", "years,paid\u{200b}", "years,pa\u{ad}id")
+  file = """
+    plot,date,event,{headings}
+    A-1,1995-06-01,lease,30,yes
+    A-1,2025-05-20,renewal,10,no
+
+    """
+  expected = """
+    Plot  Expires     Set by                        Lapsed by 2027-01-06
+    A-1   2025-06-01  lease on 1995-06-01 (line 2)  yes
+
+    """
+  expect_output(file, "", expected)
+}
+
 test "a plot whose lease is unpaid is listed, and expires as the lease starts" with scenarios {
   file = """
     Paid,plot,date,event,years
