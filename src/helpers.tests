@@ -1,4 +1,5 @@
 import time { Date }
+import unicode
 import ./tenure { Event, History, Kind }
 
 pub fn date(text: Str) -> Date { Date.parse(text) else panic("a test's date is valid") }
@@ -20,4 +21,17 @@ pub fn history(lines: [Str]) -> History {
   }
 
   events
+}
+
+// These are Unicode's own lists, so that a character can't be forgotten in the code and the test.
+pub fn chars_with(property: Str) -> List<Char> {
+  ranges = unicode.property_ranges(property) else panic("Unicode has that property")
+  var found = List<Char>()
+  for range in ranges.chunks(2) {
+    for code in range[0]..=range[1] {
+      found.push(Char.of(u32(code)) else panic("that's a character"))
+    }
+  }
+
+  found
 }

@@ -35,7 +35,7 @@ spec fn is_header(row: [List<u8>], columns: Columns) -> Bool {
 spec fn has_one_column(cells: [Text], name: Str) -> Bool { count_columns(cells, name) == 1 }
 
 spec fn count_columns(cells: [Text], name: Str) -> Int {
-  cells.count(cell => unicode.name_key(cell) == name)
+  cells.count(cell => names.key(cell) == name)
 }
 
 spec fn says(row: [List<u8>], columns: Columns, entry: Entry) -> Bool {
@@ -70,8 +70,9 @@ spec fn trimmed(cell: [u8]) -> [u8] {
   if cell.size <= 1 << 48 and cell.utf8() is some(text) { unicode.trim(text) } else { cell }
 }
 
+// Headings match as plot names do.
 spec fn heading(cell: [u8]) -> [u8] {
-  if cell.size <= 1 << 48 and cell.utf8() is some(text) { unicode.name_key(text) } else { cell }
+  if cell.size <= 1 << 48 and cell.utf8() is some(text) { names.key(text) } else { cell }
 }
 
 spec fn as_bytes(cells: [Text]) -> List<List<u8>> { cells.map(cell => cell.bytes) }

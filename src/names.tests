@@ -1,4 +1,4 @@
-import ./helpers { date }
+import ./helpers { chars_with, date }
 import ./register { Entry }
 import ./report
 
@@ -28,19 +28,6 @@ test "a word processor's dashes and apostrophes are the keyboard's" {
   expect key("A{each("\u{2010}", "\u{2011}", "\u{2013}", "\u{2014}", "\u{2015}", "\u{2212}")}1")
     == key("A-1")
   expect key("St Ann{each("\u{2018}", "\u{2019}")}s 4") == key("St Ann's 4")
-}
-
-// The characters come from Unicode's own lists, so that one can't be forgotten here and in `key`.
-fn chars_with(property: Str) -> List<Char> {
-  ranges = unicode.property_ranges(property) else panic("Unicode has that property")
-  var found = List<Char>()
-  for range in ranges.chunks(2) {
-    for code in range[0]..=range[1] {
-      found.push(Char.of(u32(code)) else panic("that's a character"))
-    }
-  }
-
-  found
 }
 
 test "every dash is a hyphen" {

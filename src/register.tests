@@ -1,4 +1,4 @@
-import ./helpers { date }
+import ./helpers { chars_with, date }
 
 const header = "plot,date,event,years\n"
 
@@ -101,6 +101,63 @@ test "whether a fee was paid is never guessed" {
 test "columns that aren't read may share a heading" {
   event = Event { date: date("2000-01-01"), kind: :lease, years: 5, line: 2 }
   expect read("plot,date,event,years,Name,name\nA,2000-01-01,lease,5,Ann Ng,Maria Rossi")
+    == [Entry { plot: "A", event }]
+}
+
+const headings = ["plot", "date", "event", "years", "paid"]
+
+// The column is read under that spelling of its heading, and can't be repeated under it.
+fn expect_heading(column: Int, spelling: Str) {
+  var cells = headings.map(heading => "{heading}")
+  cells[column] = "{spelling}"
+  event = Event { date: date("2000-01-01"), kind: :lease, years: 5, is_paid: false, line: 2 }
+  expect read("{cells.join(",")}\nA,2000-01-01,lease,5,no") == [Entry { plot: "A", event }]
+  expect mistakes("{headings.join(",")},{spelling}\n") == ["1: two columns have the same name"]
+}
+
+test "no invisible character hides a heading" {
+  invisible = chars_with("Default_Ignorable_Code_Point")
+    + chars_with("Format")
+    + chars_with("Control").filter(c => not c.is_space())
+  for c in invisible {
+    for column, heading in headings {
+      expect_heading(column, "{c}" + heading.char_list().map(letter => "{letter}{c}").join(""))
+    }
+  }
+}
+
+table Hidden      | text: Str {
+  byte_order_mark | "\u{feff}"
+  zero_width      | "\u{200b}"
+  soft_hyphen     | "\u{ad}"
+  direction_mark  | "\u{200e}"
+  selector        | "\u{fe0f}"
+  control         | "\u{1}"
+}
+
+test "a heading matches under any spelling that a plot's name would" (
+  which: u8,
+  hidden: List<(u8, Hidden)>,
+  is_capital: Bool,
+  is_wide: Bool,
+) {
+  column = Int(which) % headings.size
+  heading = if is_capital { headings[column].upper_ascii() } else { "{headings[column]}" }
+  var pieces: List<Text> = [" "]
+  for c in heading.chars {
+    shown = Char.of(u32(Int(c) + if is_wide { 0xfee0 } else { 0 })) else panic("it's a letter")
+    pieces.push("{shown}")
+  }
+
+  pieces.push("\u{a0}")
+  for (at, what) in hidden { pieces.insert(Int(at) % (pieces.size + 1), "{what.text}") }
+  expect_heading(column, pieces.join(""))
+}
+
+test "a heading that visibly differs is another column's" {
+  heading = each("Paid?", "Fee paid", "unpaid", "pa id")
+  event = Event { date: date("2000-01-01"), kind: :lease, years: 5, is_paid: true, line: 2 }
+  expect read("plot,date,event,years,{heading}\nA,2000-01-01,lease,5,no")
     == [Entry { plot: "A", event }]
 }
 
