@@ -55,7 +55,7 @@ NAME matches as names in the file do. The plot's events are listed in the order 
 Both need `--plot`. The whole file is still checked, without the plans, so a mistake in any plot gives exit code 1 and no statement. The code is 2 if NAME matches no plot, if a plan is malformed or would get the file refused, or if `--until` is malformed or would take a renewal past the year 9999.
 
 ## The file
-It's UTF-8 text with commas between the cells, and one line for each event. Rows and columns may be in any order, and columns other than `plot`, `date`, `event`, `years` and `paid` are ignored. Dates are YYYY-MM-DD, and years are whole numbers.
+It's UTF-8 text with commas between the cells, and one line for each event. Rows and columns may be in any order, and columns other than `plot`, `date`, `event`, `years` and `paid` are ignored. Those headings match as plot names do, whatever their capitals, the spaces around them or any invisible characters. Dates are YYYY-MM-DD, and years are whole numbers.
 
 | Event | What its years do |
 |-|-|
@@ -121,7 +121,7 @@ The Cyrillic `У` and `Ү` are each like `Y`, but not like each other. The Japan
 
 ## Where the proofs stop
 - Which names are the same plot, and which look alike, is only tested. No list of look-alikes can be complete, and the proofs say nothing of those outside the one above.
-- A column is the `paid` column only if its heading is just that word, apart from capitals and the spaces around it. Under `Paid?`, or a heading with an invisible character in it, **every row counts as paid,** with no warning.
+- Headings are proved to match as plot names do. That this ignores invisible characters is only tested, with every one that Unicode lists. A heading that visibly differs is another column's, so under `Paid?` or `Fee paid`, **every row counts as paid,** with no warning.
 - The proofs say what an accepted file means. That a well-formed file is accepted is only tested, and so are line numbers, both in "Set by" and in messages.
 - They end at each plot's answers. Writing those into the table's columns, and the order of its plots, are only tested. So is writing out a statement, including which rows say `planned`.
 - The arithmetic that splits what a burial adds into years and days is proved. Which note a row gets, and from which dates, is only tested.

@@ -127,7 +127,7 @@ fn read_header(cells: [Text], line: Size) -> Columns {
 
   check_one_line(cells, line)
 
-  headings = cells.map(cell => unicode.name_key(cell))
+  headings = cells.map(cell => names.key(cell))
   Columns {
     plot: find_column(headings, "plot", line),
     date: find_column(headings, "date", line),
