@@ -177,6 +177,23 @@ test "a mistake in the file stops the whole report" with scenarios {
   })
 }
 
+test "an open quote is blamed on its own line, and not on a good row below" with scenarios {
+  file = """
+    plot,date,event,years,note
+    A-1,1990-01-01,lease,20,"Rossi, Maria
+    A-2,1990-01-01,lease,20,
+    A-3,1990-01-01,lease,20,"Okafor, Ada"
+    A-4,1990-01-01,lease,20,"Li, Wei"
+
+    """
+  scenarios.run(main, autostart: false, files: [("plots.csv", file)], () => {
+    expect run_command("plots.csv --on 2027-01-06") == CommandResult {
+      exit_code: 1,
+      stderr: "tenure: line 2: a quote isn't closed on this line\n",
+    }
+  })
+}
+
 test "a file that can't be read, or a wrong option, is explained" with scenarios {
   with_tool(() => {
     expect run_command("x")
