@@ -243,6 +243,66 @@ test "each line is a blank, one event or one mistake" (
   expect bad_lines.is_empty() and found == entries
 }
 
+// A quote opens in one of a row's cells, and its line ends there.
+data OpenQuote { row: Row, column: u8, inside: Inside }
+
+table Inside | text: Str {
+  nothing    | ""
+  name       | "Rossi, Maria"
+  nickname   | `Maria ""Mia""`
+}
+
+fn OpenQuote.line(self) -> Text {
+  cells = @row.cells()
+  (cells[..Int(@column) % cells.size] + ["\"{@inside.text}"]).join(",")
+}
+
+const every_heading = "plot,date,event,years,paid,note"
+const left_open = "a quote isn't closed on this line"
+
+test "an open quote among good rows is the only mistake" (
+  above: List<(Row, Blank?)>,
+  open: OpenQuote,
+  below: List<Row>,
+  is_crlf: Bool,
+) {
+  var file: List<Text> = [every_heading]
+  for (row, gap) in above {
+    file.push(row.cells().join(","))
+    if gap is some(blank) { file.push(blank.text) }
+  }
+
+  file.push(open.line())
+  line = file.size
+  file += below.map(row => row.cells().join(","))
+  expect mistakes(file.join(if is_crlf { "\r\n" } else { "\n" })) == ["{line}: {left_open}"]
+}
+
+// Everything that CSV gives a meaning to, and something that it doesn't.
+table Scrap | text: Str {
+  quote     | "\""
+  comma     | ","
+  lf        | "\n"
+  cr        | "\r"
+  space     | " "
+  letter    | "x"
+}
+
+test "an open quote is reported on its line, whatever comes below" (
+  open: OpenQuote,
+  below: List<Scrap>,
+) {
+  rest = "{open.line()}\n{below.map(scrap => scrap.text).join("")}"
+  expect mistakes("\n{rest}") == ["2: {left_open}"]  // It's in place of the headings.
+  expect mistakes("{every_heading}\n,,,,,no name\n{rest}")
+    .starts_with(["2: the plot has no name", "3: {left_open}"])
+}
+
+test "an open quote is reported even if another closes it in a short row, or a blank one" {
+  rows = each("A,\"\nB,\"", "\"\n\"", ",,,\" \n\"")
+  expect mistakes(header + rows) == ["2: {left_open}"]
+}
+
 test "a row with only one cell filled isn't blank" {
   row = each("A,,,,", ",2000-01-01,,,", ",,burial,,", ",,,20,", ",,,,Maria Rossi")
   expect mistakes("plot,date,event,years,note\n{row}").size == 1
