@@ -18,6 +18,7 @@
 12. Marking a row as unpaid never makes a plot expire later.
 13. A file with no `paid` column, or with only `yes` and blanks in it, has every row's years counted in full.
 14. An invisible character in a heading never gets its column ignored.
+15. A quote that's left open is reported on the line where it opens.
 
 ## Other rules
 ### Settled by the owner
@@ -47,9 +48,9 @@
 - A length may be 0, but not blank.
 - An unpaid lease or renewal is judged like one for 0 years. So an unpaid renewal before the first lease is refused, but neither can run past the year 9999, as an unpaid burial can. An unpaid lease that's dated after a lapse moves the expiry to its own date, and later renewals count from there.
 - Two identical renewal rows are two renewals.
-- Blank rows are skipped, even above the headings. A row is blank if its cells, however many, hold only spaces.
+- Blank rows are skipped, even above the headings. A row is blank if its cells, however many, hold only spaces, and no line break.
 - Headings match as plot names do, so a space or a tab inside one, or a look-alike letter, makes it another column's. Only the five that are read may not be repeated, under any spelling. Events may have capitals.
-- Mistakes in a plot's history are listed once every row can be read and no names look alike. A row that isn't valid CSV, or has too few or too many cells, is the last one that's checked.
+- Mistakes in a plot's history are listed once every row can be read and no names look alike. A row that isn't valid CSV, or has too few or too many cells, is the last one that's checked. The lines that an open quote swallows aren't checked either, so a second open quote there is reported once the first is mended.
 
 ### Statements
 - `--plot` matches a name by the rules above, so one that only looks like a plot's, such as a Cyrillic `A-1` for a Latin one, matches nothing. A plan can't create a plot.

@@ -13,7 +13,7 @@ spec fn filled_rows(text: [u8]) -> List<List<List<u8>>> {
 
 spec fn is_blank_row(row: [List<u8>]) -> Bool {
   opaque
-  every cell in row { trimmed(cell).size == 0 }
+  is_one_line(row) and every cell in row { trimmed(cell).size == 0 }
 }
 
 spec fn is_row_of(entry: Entry, row: [List<u8>], header: [List<u8>]) -> Bool {

@@ -33,9 +33,10 @@ pub fn read(text: Str) -> List<Entry> {
 
   spec all = filled_rows(csv.without_bom(text, true))
   var entries = List<Entry>(), mistakes = List<Mistake>()
+
+  // A named reader would refuse a line of spaces for having too few cells.
+  var rows = csv.reader(text, ',')
   {
-    // A named reader would refuse a line of spaces for having too few cells.
-    var rows = csv.reader(text, ',')
     if not next_filled(edit rows) { fail missing_column("plot", 1) }
     columns = read_header(rows.row, rows.line)
     prove is_header(all[0], columns)
@@ -49,7 +50,11 @@ pub fn read(text: Str) -> List<Entry> {
         every i, entry in entries { is_row_of(entry, all[i + 1], all[0]) }
       }
 
-      if rows.row.size != columns.count { fail csv_mistake(:wrong_cell_count, rows.line) }
+      if rows.row.size != columns.count {
+        check_one_line(rows.row, rows.line)  // An open quote would be the cause.
+        fail csv_mistake(:wrong_cell_count, rows.line)
+      }
+
       entries.push(read_entry(rows.row, columns, rows.line)) catch mistake {
         mistakes.push(mistake)
       }
@@ -57,7 +62,7 @@ pub fn read(text: Str) -> List<Entry> {
   } catch e {
     mistakes.push(match e {
       Mistake(mistake) => mistake
-      csv.ParseError(error) => csv_mistake(error.kind, error.line)
+      csv.ParseError(error) => invalid_row(error, rows.line)
     })
   }
 
@@ -73,7 +78,7 @@ pub fn read_plan(text: Str) -> Plan {
     message: "it must be DATE,EVENT,YEARS, such as 2027-01-12,burial,20",
   }
 
-  if text.has('\n') or text.has('\r') { fail malformed }
+  if has_line_break(text) { fail malformed }
 
   row = "plot,{text}"
   var rows = csv.reader(row, ',')
@@ -110,7 +115,7 @@ fn next_filled(edit rows: csv.Reader) -> Bool {
 fn is_blank(cells: [Text]) -> Bool {
   claim result == is_blank_row(as_bytes(cells))
 
-  cells.all(cell => unicode.trim(cell).is_empty())
+  cells.all(cell => unicode.trim(cell).is_empty() and not has_line_break(cell))
 }
 
 fn read_header(cells: [Text], line: Size) -> Columns {
@@ -185,16 +190,26 @@ fn read_entry(cells: [Text], columns: Columns, line: Size) -> Entry {
 fn check_one_line(cells: [Text], line: Int) {
   claim succeeds == is_one_line(as_bytes(cells))
 
-  if cells.any(text => text.has('\n') or text.has('\r')) {
-    fail Mistake { line, message: "a quote isn't closed on this line" }
-  }
+  if cells.any(cell => has_line_break(cell)) { fail open_quote(line) }
 }
+
+fn has_line_break(text: Str) -> Bool { text.has('\n') or text.has('\r') }
 
 fn parse_years(text: Str) -> Years? { Years.of(try text.parse_digits(10)) }
 
 fn parse_paid(text: Str) -> Bool? {
   if text.is_empty() or text.equals_no_case_ascii("yes") { return true }
   if text.equals_no_case_ascii("no") { false } else { none }
+}
+
+// Only an open quote carries a row past its first line, so the lines below aren't to blame.
+fn invalid_row(error: csv.ParseError, first_line: Int) -> Mistake {
+  if error.kind is :unclosed_quote or error.line > first_line { return open_quote(first_line) }
+  csv_mistake(error.kind, error.line)
+}
+
+fn open_quote(line: Int) -> Mistake {
+  Mistake { line, message: "a quote isn't closed on this line" }
 }
 
 fn csv_mistake(kind: csv.ErrorKind, line: Int) -> Mistake {

@@ -50,6 +50,13 @@ test "$code" = 1
 test ! -s report
 grep -q 'line 500002: date must be a real day' errors
 
+# An open quote at the top is found, though the next quote is half a million lines below.
+sed -e '2s/^/"/' -e '$s/^P2/"P2"/' cemetery.csv > quoted.csv
+code=0
+"$PROGRAM" quoted.csv > report 2> errors || code=$?
+test "$code" = 1
+test "$(cat errors)" = "tenure: line 2: a quote isn't closed on this line"
+
 # A report that can't be written isn't passed off as complete.
 if [ -w /dev/full ]; then
   code=0
