@@ -1,7 +1,7 @@
 # Notes
 
 ## Open questions
-- **Is it right that an unpaid burial still holds the plot for its whole rest period?** The ticket "Unpaid fees buy no time" counts any unpaid event as 0 years. For a burial, that would show a plot as lapsed while someone in it is resting, against SPEC.md and rules 1, 2 and 10. So the rules are kept: an unpaid burial is noted as `unpaid`, and gives the same dates as a paid one. Later renewals add to the end of its rest period too, or the years quoted for `--until` wouldn't be enough (rule 9). With a 25-year lease from 2000 and an unpaid 20-year rest from 2010, the plot expires in 2030 and not 2025, and a paid 10-year renewal in 2020 takes it to 2040 and not 2035.
+None.
 
 ## Rules that must always hold
 1. A plot is never reported as lapsed while anyone in it is within a rest period, whether or not the burial was paid for.
@@ -23,6 +23,7 @@
 ## Other rules
 ### Settled by the owner
 - Short renewals needn't equal one long one if a burial or a new lease comes between them, since a rest period that outlasts the lease also covers the years that were bought before it. With a 25-year lease from 2000 and a 30-year rest from 2010, 7 years bought in 2005 end in 2040, and in 2015 they end in 2047. Buying 3 in 2005 and 4 in 2015 ends in 2044.
+- An unpaid burial holds the plot for its whole rest period, and later renewals add to the end of that. With a 25-year lease from 2000 and an unpaid 20-year rest from 2010, the plot expires in 2030, and a paid 10-year renewal in 2020 takes it to 2040.
 - A lease is still held on its expiry date, and has lapsed from the next day. A rest period includes its last anniversary in the same way.
 - Events after the given day count, so a plot with a burial booked for next week isn't shown as lapsed. The answer for a past day is what's known now, and not what was known then.
 - A burial comes before a renewal on the same day, so that the rest period doesn't swallow years that the family has just bought.

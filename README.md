@@ -91,6 +91,10 @@ The Cyrillic `У` and `Ү` are each like `Y`, but not like each other. The Japan
 
 **A mistyped year, or a file that's cut short, can go unnoticed.** A burial that's dated `1020` for `2020` is accepted, and so is a file that has lost its last rows, or whose last `20` was cut to `2`. Either can show a plot as lapsed while someone in it is still within a rest period, so check the records before a grave is disturbed.
 
+**A renewal that's entered twice counts twice,** with no warning, and so holds the plot for years that nobody bought.
+
+**A ditto mark is read as a name,** and not as the plot above. A burial under `〃`, or under a `"` from a spreadsheet, is refused because that plot has no lease, but if a lease has the same mark, they're listed as one more plot, and the burial doesn't hold the real one. Write the name out in every row.
+
 ## What's proved
 **Reading the file.** If a file is accepted, each row below the headings that isn't blank has become exactly one event, with the plot, date, kind and years that its cells give. It's unpaid if, and only if, the file has a `paid` column and its cell there says `no`. No line is hidden inside another row's quotes.
 
@@ -130,4 +134,4 @@ The Cyrillic `У` and `Ү` are each like `Y`, but not like each other. The Japan
 ## What's only tested
 Besides those: reading the options, the plans and the file's bytes, finding today's date, the wording of mistakes, exit code 3, and the other causes of exit code 2.
 
-The tests compare whole reports, with every column and every refusal for a missing or late lease, against a separate model. They do the same for whole statements, with plans, notes and `--until`. Both are tried with unpaid rows, and check that a `paid` column with only `yes` and blanks prints the same as none. They check on generated files that each line is a blank, one event or one mistake, and they run the built program on 200,000 plots. None of the rules above depends on a check of the answer at run time.
+The tests compare whole reports, with every column and every refusal for a missing or late lease, against a separate model. They do the same for whole statements, with plans, notes and `--until`. Both are tried with unpaid rows, and check that a `paid` column with only `yes` and blanks prints the same as none. They check on generated files that each line is a blank, one event or one mistake, and that an open quote is reported on its own line whatever comes below. They also run the built program on 200,000 plots. None of the rules above depends on a check of the answer at run time.
