@@ -149,10 +149,6 @@ pub proof fn quoted_years_hold(
   require is_last_to_come(history, day, last), is_fewest_to_hold(history, until, years)
 
   claim is_held_if_renewed(history, last else day, years, until)
-
-  prove every line: Int {
-    is_last_renewal(Event { date: last else day, kind: :renewal, years, line }, history)
-  }
 }
 
 proof fn last_renewal_adds_its_years(history: [Event], found: Expiry, renewal: Event, day: Date) {

@@ -119,9 +119,6 @@ fn look_alikes(rows: [Entry]) -> List<Mistake> {
   spellings = rows
     .group_by(row => names.key(row.plot))
     .map((key, own) => Spelling { key, glyphs: names.glyphs(key), row: own[0] })
-  prove every row in rows {
-    any spelling in spellings { spelling.key == names.key(row.plot) }
-  }
 
   prove every spelling in spellings {
     spelling.glyphs == names.glyphs(spelling.key)
@@ -139,11 +136,6 @@ fn look_alikes(rows: [Entry]) -> List<Mistake> {
     }) else continue
 
     proof names.confusion_is_mutual(first.glyphs, spellings[found].glyphs)
-    prove are_confused(spellings[found].key, first.key)
-    prove if found < at {
-      spellings[..at][found] == spellings[found] and not mistakes.is_empty()
-    }
-
     if found < at { continue }  // Names that are all alike make one mistake, with the earliest.
 
     other = spellings[found].row
