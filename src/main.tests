@@ -13,8 +13,15 @@ const example = """
   B-7,2026-04-02,renewal,2,paid late
   """
 
-fn with_tool(scene: fn()) {
-  scenarios.run(main, autostart: false, files: [("plots.csv", example)], scene)
+// Runs the command on a new machine, whose plots.csv holds `file`. No run may change that file.
+fn run(arguments: Str, file: Str = example, input: [u8] = []) -> CommandResult {
+  var ended = CommandResult {}
+  scenarios.run(main, autostart: false, files: [("plots.csv", file)], () => {
+    ended = run_command(arguments, input: input)
+    expect scenarios.read_file("plots.csv") == file
+  })
+
+  ended
 }
 
 test "the README's example" with scenarios {
@@ -25,10 +32,8 @@ test "the README's example" with scenarios {
     B-7   2028-02-29  renewal on 2026-04-02 (line 7)  no
 
     """
-  with_tool(() => {
-    expect run_command("plots.csv --on 2027-01-06") == CommandResult { stdout: expected }
-    expect run_command("- --on 2027-01-06", input: example) == CommandResult { stdout: expected }
-  })
+  expect run("plots.csv --on 2027-01-06") == CommandResult { stdout: expected }
+  expect run("- --on 2027-01-06", input: example) == CommandResult { stdout: expected }
 }
 
 test "a burial counts under another spelling, and before it takes place" with scenarios {
@@ -39,9 +44,7 @@ test "a burial counts under another spelling, and before it takes place" with sc
     B     1995-01-01  lease on 1990-01-01 (line 3)   yes
 
     """
-  with_tool(() => {
-    expect run_command("- --on 2027-01-06", input: input) == CommandResult { stdout: expected }
-  })
+  expect run("- --on 2027-01-06", input: input) == CommandResult { stdout: expected }
 }
 
 test "a burial holds a plot whose names only print alike" with scenarios {
@@ -53,9 +56,7 @@ test "a burial holds a plot whose names only print alike" with scenarios {
     Row 1  2040-01-01  burial on 2020-01-01 (line 4)  no
 
     """
-  with_tool(() => {
-    expect run_command("- --on 2027-01-06", input: input) == CommandResult { stdout: expected }
-  })
+  expect run("- --on 2027-01-06", input: input) == CommandResult { stdout: expected }
 }
 
 test "a burial holds a plot that was typed with another dash, or at full width" with scenarios {
@@ -67,9 +68,7 @@ test "a burial holds a plot that was typed with another dash, or at full width" 
     A-1   2040-01-01  burial on 2020-01-01 (line 4)  no
 
     """
-  with_tool(() => {
-    expect run_command("- --on 2027-01-06", input: input) == CommandResult { stdout: expected }
-  })
+  expect run("- --on 2027-01-06", input: input) == CommandResult { stdout: expected }
 }
 
 test "plots that differ only in look-alike letters are refused" with scenarios {
@@ -78,9 +77,7 @@ test "plots that differ only in look-alike letters are refused" with scenarios {
     header + "A-1,1990-01-01,lease,5\n{alike},2020-01-01,lease,5\n{alike},2020-01-01,burial,20"
   stderr = "tenure: line 3: plot {alike}: it could be A-1 on line 2, typed with other letters: "
     + "copy one name over the other, or make them plainly different\n"
-  with_tool(() => {
-    expect run_command("- --on 2027-01-06", input: input) == CommandResult { exit_code: 1, stderr }
-  })
+  expect run("- --on 2027-01-06", input: input) == CommandResult { exit_code: 1, stderr }
 }
 
 test "plots that differ only in Turkish or Greek capitals are refused" with scenarios {
@@ -91,9 +88,7 @@ test "plots that differ only in Turkish or Greek capitals are refused" with scen
   stderr =
     "tenure: line 3: plot {capitals}: it could be {name} on line 2, typed with other letters: "
       + "copy one name over the other, or make them plainly different\n"
-  with_tool(() => {
-    expect run_command("- --on 2027-01-06", input: input) == CommandResult { exit_code: 1, stderr }
-  })
+  expect run("- --on 2027-01-06", input: input) == CommandResult { exit_code: 1, stderr }
 }
 
 // The grave has a lease under each name, and a burial under the second.
@@ -102,9 +97,7 @@ fn expect_refused_as_alike(name: Str, alike: Str) {
     + "{name},1990-01-01,lease,20\n{alike},2020-01-01,lease,20\n{alike},2020-01-01,burial,20\n"
   stderr = "tenure: line 3: plot {alike}: it could be {name} on line 2, typed with other letters: "
     + "copy one name over the other, or make them plainly different\n"
-  with_tool(() => {
-    expect run_command("- --on 2027-01-06", input: file) == CommandResult { exit_code: 1, stderr }
-  })
+  expect run("- --on 2027-01-06", input: file) == CommandResult { exit_code: 1, stderr }
 }
 
 test "plots that differ only in a Vietnamese, Turkic or Kurdish twin are refused" with scenarios {
@@ -144,15 +137,13 @@ test "plots that differ visibly in an accent, a dot or a stroke are listed apart
     Đ1       2042-01-01  lease on 2022-01-01 (line 7)  no
 
     """
-  expect_output(file, "", expected)
+  expect run("plots.csv --on 2027-01-06", file) == CommandResult { stdout: expected }
 }
 
 test "the day defaults to today, in the clerk's time zone" with scenarios {
   (zone_rule, offset) = each(("EAST-14", 14h), ("WEST12", -12h))
-  with_tool(() => {
-    result = run_command("TZ={zone_rule} -", input: header)
-    expect result.stdout == "Plot  Expires  Set by  Lapsed by {time.date(Clock.now() + offset)}\n"
-  })
+  result = run("TZ={zone_rule} -", input: header)
+  expect result.stdout == "Plot  Expires  Set by  Lapsed by {time.date(Clock.now() + offset)}\n"
 }
 
 test "a mistake in the file stops the whole report" with scenarios {
@@ -172,9 +163,7 @@ test "a mistake in the file stops the whole report" with scenarios {
       "tenure: line 3: plot A-1: this event would run past the year 9999\n",
     ),
   )
-  with_tool(() => {
-    expect run_command("-", input: lease + rows) == CommandResult { exit_code: 1, stderr }
-  })
+  expect run("-", input: lease + rows) == CommandResult { exit_code: 1, stderr }
 }
 
 test "an open quote is blamed on its own line, and not on a good row below" with scenarios {
@@ -186,27 +175,21 @@ test "an open quote is blamed on its own line, and not on a good row below" with
     A-4,1990-01-01,lease,20,"Li, Wei"
 
     """
-  scenarios.run(main, autostart: false, files: [("plots.csv", file)], () => {
-    expect run_command("plots.csv --on 2027-01-06") == CommandResult {
-      exit_code: 1,
-      stderr: "tenure: line 2: a quote isn't closed on this line\n",
-    }
-  })
+  expect run("plots.csv --on 2027-01-06", file)
+    == CommandResult { exit_code: 1, stderr: "tenure: line 2: a quote isn't closed on this line\n" }
 }
 
 test "a file that can't be read, or a wrong option, is explained" with scenarios {
-  with_tool(() => {
-    expect run_command("x")
-      == CommandResult { exit_code: 2, stderr: "tenure: \"x\": no such file or folder\n" }
-    expect run_command("-", input: [0xff]) == CommandResult {
-      exit_code: 1,
-      stderr: "tenure: the file isn't UTF-8 text: save it as CSV UTF-8\n",
-    }
+  expect run("x")
+    == CommandResult { exit_code: 2, stderr: "tenure: \"x\": no such file or folder\n" }
+  expect run("-", input: [0xff]) == CommandResult {
+    exit_code: 1,
+    stderr: "tenure: the file isn't UTF-8 text: save it as CSV UTF-8\n",
+  }
 
-    expect run_command("plots.csv --on 2027-02-29").exit_code == 2
-    expect run_command("TZ=Nowhere/Land plots.csv").exit_code == 2
-    expect run_command("TZ=Nowhere/Land plots.csv --on 2027-01-06").exit_code == 0
-  })
+  expect run("plots.csv --on 2027-02-29").exit_code == 2
+  expect run("TZ=Nowhere/Land plots.csv").exit_code == 2
+  expect run("TZ=Nowhere/Land plots.csv --on 2027-01-06").exit_code == 0
 }
 
 test "--plot prints one plot's statement in place of the report" with scenarios {
@@ -222,37 +205,28 @@ test "--plot prints one plot's statement in place of the report" with scenarios 
 
     """
   name = each("A-2", "a-2", " a\u{2013}2\u{a0}", "\tA-2 ", "Ａ-２")
-  with_tool(() => {
-    expect run_command("plots.csv --on 2027-01-06 --plot '{name}'")
-      == CommandResult { stdout: expected }
-  })
+  expect run("plots.csv --on 2027-01-06 --plot '{name}'") == CommandResult { stdout: expected }
 }
 
 test "a statement spells the plot as the report does" with scenarios {
   (name, spelled) = each(("-north", "-north"), ("A\u{1b}1", "A\u{fffd}1"), ("A\u{200f}1", "A1"))
   input = header + "{name},1990-01-01,lease,5"
-  with_tool(() => {
-    expect run_command("-", input: input).stdout.contains("\n{spelled}  ")
-    expect run_command("- --plot '{name}'", input: input).stdout.starts_with("Plot {spelled}\n")
-  })
+  expect run("-", input: input).stdout.contains("\n{spelled}  ")
+  expect run("- --plot '{name}'", input: input).stdout.starts_with("Plot {spelled}\n")
 }
 
 test "a name that matches no plot is quoted" with scenarios {
   name = each("A2", "", "\u{410}-2")  // The last has a Cyrillic A.
-  with_tool(() => {
-    expect run_command("plots.csv --on 2027-01-06 --plot '{name}'")
-      == CommandResult { exit_code: 2, stderr: "tenure: no plot is named \"{name}\"\n" }
-  })
+  expect run("plots.csv --on 2027-01-06 --plot '{name}'")
+    == CommandResult { exit_code: 2, stderr: "tenure: no plot is named \"{name}\"\n" }
 }
 
 test "a mistake in any plot stops a statement, just as it does the report" with scenarios {
   row = each("A-9,2020-04-04,burial,20", "A-9,2020-04-04,lease,", "\u{410}-1,2020-04-04,lease,5")
   input = header + "A-1,1995-06-01,lease,30\n{row}"
-  with_tool(() => {
-    stderr = run_command("-", input: input).stderr
-    expect run_command("- --plot {each("A-1", "A-9", "Z")}", input: input)
-      == CommandResult { exit_code: 1, stderr }
-  })
+  stderr = run("-", input: input).stderr
+  expect run("- --plot {each("A-1", "A-9", "Z")}", input: input)
+    == CommandResult { exit_code: 1, stderr }
 }
 
 test "a plan is counted and marked, and leaves the file as it was" with scenarios {
@@ -268,11 +242,8 @@ test "a plan is counted and marked, and leaves the file as it was" with scenario
     Lapsed by 2027-01-06: no
 
     """
-  with_tool(() => {
-    expect run_command("plots.csv --on 2027-01-06 --plot a-2 --plan 2027-01-12,burial,20")
-      == CommandResult { stdout: expected }
-    expect scenarios.read_file("plots.csv") == example
-  })
+  expect run("plots.csv --on 2027-01-06 --plot a-2 --plan 2027-01-12,burial,20")
+    == CommandResult { stdout: expected }
 }
 
 test "plans follow the file's rows on the same day, and are judged together" with scenarios {
@@ -295,10 +266,8 @@ test "plans follow the file's rows on the same day, and are judged together" wit
     Lapsed by 2027-01-06: yes
 
     """
-  with_tool(() => {
-    expect run_command("- --on 2027-01-06 --plot A --plan {plans.join(" --plan ")}", input: input)
-      == CommandResult { stdout: expected }
-  })
+  expect run("- --on 2027-01-06 --plot A --plan {plans.join(" --plan ")}", input: input)
+    == CommandResult { stdout: expected }
 }
 
 test "a plan that's malformed, or would get the file refused, is explained" with scenarios {
@@ -321,23 +290,19 @@ test "a plan that's malformed, or would get the file refused, is explained" with
       "{refused}: renewal on 2025-01-10 (line 6): this event would run past the year 9999",
     ),
   )
-  with_tool(() => {
-    expect run_command("plots.csv --on 2027-01-06 --plot B-7 --plan {plan}")
-      == CommandResult { exit_code: 2, stderr: "tenure: {message}\n" }
-  })
+  expect run("plots.csv --on 2027-01-06 --plot B-7 --plan {plan}")
+    == CommandResult { exit_code: 2, stderr: "tenure: {message}\n" }
 }
 
 test "a plan can't mend the file, or create a plot" with scenarios {
   plan = "--plot A-9 --plan 2000-01-01,lease,5"
-  with_tool(() => {
-    expect run_command("- {plan}", input: header + "A-9,2020-04-04,burial,20") == CommandResult {
-      exit_code: 1,
-      stderr: "tenure: line 2: plot A-9: it has no lease, so check how its name is spelled\n",
-    }
+  expect run("- {plan}", input: header + "A-9,2020-04-04,burial,20") == CommandResult {
+    exit_code: 1,
+    stderr: "tenure: line 2: plot A-9: it has no lease, so check how its name is spelled\n",
+  }
 
-    expect run_command("plots.csv {plan}")
-      == CommandResult { exit_code: 2, stderr: "tenure: no plot is named \"A-9\"\n" }
-  })
+  expect run("plots.csv {plan}")
+    == CommandResult { exit_code: 2, stderr: "tenure: no plot is named \"A-9\"\n" }
 }
 
 test "an option is refused without --plot, or if it's repeated" with scenarios {
@@ -348,36 +313,25 @@ test "an option is refused without --plot, or if it's repeated" with scenarios {
     ("--plot A-1 --plot A-1", "--plot was given twice"),
     ("--plot A-1 --on 2027-01-06 --on 2027-01-06", "--on was given twice"),
   )
-  with_tool(() => {
-    result = run_command("plots.csv {options}")
-    expect result.exit_code == 2 and result.stdout == "" and result.stderr.contains(message)
-  })
+  result = run("plots.csv {options}")
+  expect result.exit_code == 2 and result.stdout == "" and result.stderr.contains(message)
 }
 
 test "an --until that's malformed, or out of reach, is explained" with scenarios {
-  with_tool(() => {
-    reached = run_command("plots.csv --plot A-1 --until 9999-06-01")
-    expect reached.stdout.ends_with("\nYears to renew to reach 9999-06-01: 7974\n")
-    expect run_command("plots.csv --plot A-1 --until 9999-06-02") == CommandResult {
-      exit_code: 2,
-      stderr: "tenure: --until 9999-06-02: a renewal would have to run past the year 9999\n",
-    }
+  reached = run("plots.csv --plot A-1 --until 9999-06-01")
+  expect reached.stdout.ends_with("\nYears to renew to reach 9999-06-01: 7974\n")
+  expect run("plots.csv --plot A-1 --until 9999-06-02") == CommandResult {
+    exit_code: 2,
+    stderr: "tenure: --until 9999-06-02: a renewal would have to run past the year 9999\n",
+  }
 
-    result = run_command("plots.csv --plot A-1 --until {each("2050", "2050-02-29", "10000-01-01")}")
-    expect result.exit_code == 2 and result.stdout == "" and result.stderr.contains("--until")
-  })
+  result = run("plots.csv --plot A-1 --until {each("2050", "2050-02-29", "10000-01-01")}")
+  expect result.exit_code == 2 and result.stdout == "" and result.stderr.contains("--until")
 }
 
 test "the help explains a statement's options" with scenarios {
   option = each("--plot NAME", "--plan DATE,EVENT,YEARS", "--until DATE")
-  with_tool(() => { expect run_command("--help").stdout.contains(option) })
-}
-
-// Runs the command on a file with these contents.
-fn expect_output(file: Str, options: Str, stdout: Str) {
-  scenarios.run(main, autostart: false, files: [("plots.csv", file)], () => {
-    expect run_command("plots.csv --on 2027-01-06 {options}") == CommandResult { stdout }
-  })
+  expect run("--help").stdout.contains(option)
 }
 
 test "a statement shows what a planned burial adds, and the years to renew" with scenarios {
@@ -402,7 +356,8 @@ test "a statement shows what a planned burial adds, and the years to renew" with
     Renew on or after: 2027-01-12
 
     """
-  expect_output(file, "--plot a-2 --plan 2027-01-12,burial,20 --until 2050-01-01", expected)
+  options = "--plot a-2 --plan 2027-01-12,burial,20 --until 2050-01-01"
+  expect run("plots.csv --on 2027-01-06 {options}", file) == CommandResult { stdout: expected }
 }
 
 test "a renewal waits for the latest burial, even an unpaid one that adds nothing" with scenarios {
@@ -428,7 +383,8 @@ test "a renewal waits for the latest burial, even an unpaid one that adds nothin
     Renew on or after: 2027-02-01
 
     """
-  expect_output(file, "--plot C-5 --plan 2027-03-01,renewal,2 --until 2060-01-01", expected)
+  options = "--plot C-5 --plan 2027-03-01,renewal,2 --until 2060-01-01"
+  expect run("plots.csv --on 2027-01-06 {options}", file) == CommandResult { stdout: expected }
 }
 
 test "a renewal needn't wait for a burial on the given day, or a later renewal" with scenarios {
@@ -452,7 +408,8 @@ test "a renewal needn't wait for a burial on the given day, or a later renewal" 
     Years to renew to reach 2050-01-01: 2
 
     """
-  expect_output(file, "--plot C-6 --until 2050-01-01", expected)
+  expect run("plots.csv --on 2027-01-06 --plot C-6 --until 2050-01-01", file)
+    == CommandResult { stdout: expected }
 }
 
 test "there's no day to wait for when no years are needed" with scenarios {
@@ -476,11 +433,9 @@ test "there's no day to wait for when no years are needed" with scenarios {
     Years to renew to reach 2050-01-01: 0
 
     """
-  expect_output(
-    file,
-    "--plot A-2 --plan 2027-01-12,burial,20 --plan 2027-01-12,renewal,3 --until 2050-01-01",
-    expected,
-  )
+  plans = "--plan 2027-01-12,burial,20 --plan 2027-01-12,renewal,3"
+  expect run("plots.csv --on 2027-01-06 --plot A-2 {plans} --until 2050-01-01", file)
+    == CommandResult { stdout: expected }
 }
 
 test "a statement lists events in the order that they take effect" with scenarios {
@@ -509,7 +464,8 @@ test "a statement lists events in the order that they take effect" with scenario
     Years to renew to reach 2026-04-30: 0
 
     """
-  expect_output(file, "--plot 'row  4' --until 2026-04-30", expected)
+  expect run("plots.csv --on 2027-01-06 --plot 'row  4' --until 2026-04-30", file)
+    == CommandResult { stdout: expected }
 }
 
 test "a statement marks late renewals" with scenarios {
@@ -535,7 +491,8 @@ test "a statement marks late renewals" with scenarios {
     Years to renew to reach 2027-01-06: 8
 
     """
-  expect_output(file, "--plot C-3 --until 2027-01-06", expected)
+  expect run("plots.csv --on 2027-01-06 --plot C-3 --until 2027-01-06", file)
+    == CommandResult { stdout: expected }
 }
 
 test "a statement counts February 29 as a renewal does" with scenarios {
@@ -556,7 +513,8 @@ test "a statement counts February 29 as a renewal does" with scenarios {
     Years to renew to reach 2032-02-29: 5
 
     """
-  expect_output(file, "--plot B-7 --plan 2008-02-28,burial,20 --until 2032-02-29", expected)
+  options = "--plot B-7 --plan 2008-02-28,burial,20 --until 2032-02-29"
+  expect run("plots.csv --on 2027-01-06 {options}", file) == CommandResult { stdout: expected }
 }
 
 test "a planned burial comes before a planned renewal on its day" with scenarios {
@@ -581,11 +539,9 @@ test "a planned burial comes before a planned renewal on its day" with scenarios
     Years to renew to reach 2028-02-29: 1
 
     """
-  expect_output(
-    file,
-    "--plot B-7 --plan 2026-02-28,renewal,1 --plan 2026-02-28,burial,0 --until 2028-02-29",
-    expected,
-  )
+  plans = "--plan 2026-02-28,renewal,1 --plan 2026-02-28,burial,0"
+  expect run("plots.csv --on 2027-01-06 --plot B-7 {plans} --until 2028-02-29", file)
+    == CommandResult { stdout: expected }
 }
 
 test "no statement follows another plot's mistake, a wrong name or a refused plan" with scenarios {
@@ -595,10 +551,8 @@ test "no statement follows another plot's mistake, a wrong name or a refused pla
     ("", "--plot A2", 2, "A2"),
     ("", "--plot A-1 --plan 1995-05-31,renewal,5", 2, "--plan"),
   )
-  with_tool(() => {
-    result = run_command("- --on 2027-01-06 {options}", input: file + more)
-    expect result.exit_code == exit_code and result.stdout == "" and result.stderr.contains(named)
-  })
+  result = run("- --on 2027-01-06 {options}", input: file + more)
+  expect result.exit_code == exit_code and result.stdout == "" and result.stderr.contains(named)
 }
 
 test "an unpaid renewal buys no time in the report" with scenarios {
@@ -620,7 +574,7 @@ test "an unpaid renewal buys no time in the report" with scenarios {
     B-7   2028-02-29  renewal on 2026-04-02 (line 8)  no
 
     """
-  expect_output(file, "", expected)
+  expect run("plots.csv --on 2027-01-06", file) == CommandResult { stdout: expected }
 }
 
 test "an unpaid renewal buys no time under a heading with something invisible" with scenarios {
@@ -636,7 +590,7 @@ test "an unpaid renewal buys no time under a heading with something invisible" w
     A-1   2025-06-01  lease on 1995-06-01 (line 2)  yes
 
     """
-  expect_output(file, "", expected)
+  expect run("plots.csv --on 2027-01-06", file) == CommandResult { stdout: expected }
 }
 
 test "a plot whose lease is unpaid is listed, and expires as the lease starts" with scenarios {
@@ -655,7 +609,7 @@ test "a plot whose lease is unpaid is listed, and expires as the lease starts" w
     C-3   2025-05-01  renewal on 2021-05-01 (line 5)  yes
 
     """
-  expect_output(file, "", expected)
+  expect run("plots.csv --on 2027-01-06", file) == CommandResult { stdout: expected }
 }
 
 test "a plot isn't lapsed while someone whose burial is unpaid is resting in it" with scenarios {
@@ -665,7 +619,7 @@ test "a plot isn't lapsed while someone whose burial is unpaid is resting in it"
     A-2   2030-11-20  burial on 2010-11-20 (line 3)  no
 
     """
-  expect_output(file, "", expected)
+  expect run("plots.csv --on 2027-01-06", file) == CommandResult { stdout: expected }
 }
 
 test "a wrong paid cell, a wrong unpaid row or a second paid column is a mistake" with scenarios {
@@ -684,16 +638,12 @@ test "a wrong paid cell, a wrong unpaid row or a second paid column is a mistake
       "line 1: two columns have the same name",
     ),
   )
-  with_tool(() => {
-    expect run_command("- --on 2027-01-06", input: input)
-      == CommandResult { exit_code: 1, stderr: "tenure: {message}\n" }
-  })
+  expect run("- --on 2027-01-06", input: input)
+    == CommandResult { exit_code: 1, stderr: "tenure: {message}\n" }
 }
 
 test "the help explains the paid column" with scenarios {
-  with_tool(() => {
-    expect run_command("--help").stdout.contains("a paid column")
-  })
+  expect run("--help").stdout.contains("a paid column")
 }
 
 test "a statement lists an unpaid renewal, and counts plans and --until without it" with scenarios {
@@ -716,7 +666,8 @@ test "a statement lists an unpaid renewal, and counts plans and --until without 
     Years to renew to reach 2040-01-01: 10
 
     """
-  expect_output(file, "--plot A-1 --plan 2027-01-06,renewal,5 --until 2040-01-01", expected)
+  options = "--plot A-1 --plan 2027-01-06,renewal,5 --until 2040-01-01"
+  expect run("plots.csv --on 2027-01-06 {options}", file) == CommandResult { stdout: expected }
 }
 
 test "a statement shows what a burial adds to an unpaid lease" with scenarios {
@@ -739,7 +690,7 @@ test "a statement shows what a burial adds to an unpaid lease" with scenarios {
     Lapsed by 2027-01-06: no
 
     """
-  expect_output(file, "--plot D-4", expected)
+  expect run("plots.csv --on 2027-01-06 --plot D-4", file) == CommandResult { stdout: expected }
 }
 
 test "a statement marks an unpaid burial, and keeps its rest period" with scenarios {
@@ -756,5 +707,6 @@ test "a statement marks an unpaid burial, and keeps its rest period" with scenar
     Years to renew to reach 2040-01-01: 10
 
     """
-  expect_output(file, "--plot A-2 --until 2040-01-01", expected)
+  expect run("plots.csv --on 2027-01-06 --plot A-2 --until 2040-01-01", file)
+    == CommandResult { stdout: expected }
 }
