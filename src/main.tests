@@ -13,6 +13,14 @@ const example = """
   B-7,2026-04-02,renewal,2,paid late
   """
 
+const two_plots = """
+  plot,date,event,years
+  A-1,1995-06-01,lease,30
+  A-2,1990-03-15,lease,25
+  A-2,2010-11-20,burial,20
+
+  """
+
 // Runs the command on a new machine, whose plots.csv holds `file`. No run may change that file.
 fn run(arguments: Str, file: Str = example, input: [u8] = []) -> CommandResult {
   var ended = CommandResult {}
@@ -71,26 +79,6 @@ test "a burial holds a plot that was typed with another dash, or at full width" 
   expect run("- --on 2027-01-06", input: input) == CommandResult { stdout: expected }
 }
 
-test "plots that differ only in look-alike letters are refused" with scenarios {
-  alike = each("\u{410}-1", "\u{391}-1")  // A Cyrillic A, and a Greek one.
-  input =
-    header + "A-1,1990-01-01,lease,5\n{alike},2020-01-01,lease,5\n{alike},2020-01-01,burial,20"
-  stderr = "tenure: line 3: plot {alike}: it could be A-1 on line 2, typed with other letters: "
-    + "copy one name over the other, or make them plainly different\n"
-  expect run("- --on 2027-01-06", input: input) == CommandResult { exit_code: 1, stderr }
-}
-
-test "plots that differ only in Turkish or Greek capitals are refused" with scenarios {
-  (name, capitals) =
-    each(("Işık 1", "IŞIK 1"), ("Şehitlik 1", "ŞEHİTLİK 1"), ("Τομέας 1", "ΤΟΜΕΑΣ 1"))
-  input = header
-    + "{name},1990-01-01,lease,5\n{capitals},2020-01-01,lease,5\n{capitals},2020-01-01,burial,20"
-  stderr =
-    "tenure: line 3: plot {capitals}: it could be {name} on line 2, typed with other letters: "
-      + "copy one name over the other, or make them plainly different\n"
-  expect run("- --on 2027-01-06", input: input) == CommandResult { exit_code: 1, stderr }
-}
-
 // The grave has a lease under each name, and a burial under the second.
 fn expect_refused_as_alike(name: Str, alike: Str) {
   file = header
@@ -98,6 +86,17 @@ fn expect_refused_as_alike(name: Str, alike: Str) {
   stderr = "tenure: line 3: plot {alike}: it could be {name} on line 2, typed with other letters: "
     + "copy one name over the other, or make them plainly different\n"
   expect run("- --on 2027-01-06", input: file) == CommandResult { exit_code: 1, stderr }
+}
+
+test "plots that differ only in look-alike letters are refused" with scenarios {
+  alike = each("\u{410}-1", "\u{391}-1")  // A Cyrillic A, and a Greek one.
+  expect_refused_as_alike("A-1", alike)
+}
+
+test "plots that differ only in Turkish or Greek capitals are refused" with scenarios {
+  (name, capitals) =
+    each(("Işık 1", "IŞIK 1"), ("Şehitlik 1", "ŞEHİTLİK 1"), ("Τομέας 1", "ΤΟΜΕΑΣ 1"))
+  expect_refused_as_alike(name, capitals)
 }
 
 test "plots that differ only in a Vietnamese, Turkic or Kurdish twin are refused" with scenarios {
@@ -229,8 +228,8 @@ test "a mistake in any plot stops a statement, just as it does the report" with 
     == CommandResult { exit_code: 1, stderr }
 }
 
-test "a plan is counted and marked, and leaves the file as it was" with scenarios {
-  expected = """
+test "a plan is counted and marked, and --until adds the years to renew" with scenarios {
+  statement = """
     Plot A-2
     Date        Event   Years  From     Expires     Note
     1990-03-15  lease   25     line 3   2015-03-15  -
@@ -242,8 +241,11 @@ test "a plan is counted and marked, and leaves the file as it was" with scenario
     Lapsed by 2027-01-06: no
 
     """
-  expect run("plots.csv --on 2027-01-06 --plot a-2 --plan 2027-01-12,burial,20")
-    == CommandResult { stdout: expected }
+  quote = "Years to renew to reach 2050-01-01: 3\nRenew on or after: 2027-01-12\n"
+  file = each(example, two_plots)
+  arguments = "plots.csv --on 2027-01-06 --plot a-2 --plan 2027-01-12,burial,20"
+  expect run(arguments, file) == CommandResult { stdout: statement }
+  expect run("{arguments} --until 2050-01-01", file) == CommandResult { stdout: statement + quote }
 }
 
 test "plans follow the file's rows on the same day, and are judged together" with scenarios {
@@ -332,32 +334,6 @@ test "an --until that's malformed, or out of reach, is explained" with scenarios
 test "the help explains a statement's options" with scenarios {
   option = each("--plot NAME", "--plan DATE,EVENT,YEARS", "--until DATE")
   expect run("--help").stdout.contains(option)
-}
-
-test "a statement shows what a planned burial adds, and the years to renew" with scenarios {
-  file = """
-    plot,date,event,years
-    A-1,1995-06-01,lease,30
-    A-2,1990-03-15,lease,25
-    A-2,2010-11-20,burial,20
-
-    """
-  expected = """
-    Plot A-2
-    Date        Event   Years  From     Expires     Note
-    1990-03-15  lease   25     line 3   2015-03-15  -
-    2010-11-20  burial  20     line 4   2030-11-20  adds 15y 250d
-    2027-01-12  burial  20     planned  2047-01-12  adds 16y 53d
-    Expires: 2047-01-12
-    Set by: burial on 2027-01-12 (planned)
-    Rest ends: 2047-01-12
-    Lapsed by 2027-01-06: no
-    Years to renew to reach 2050-01-01: 3
-    Renew on or after: 2027-01-12
-
-    """
-  options = "--plot a-2 --plan 2027-01-12,burial,20 --until 2050-01-01"
-  expect run("plots.csv --on 2027-01-06 {options}", file) == CommandResult { stdout: expected }
 }
 
 test "a renewal waits for the latest burial, even an unpaid one that adds nothing" with scenarios {
@@ -545,13 +521,12 @@ test "a planned burial comes before a planned renewal on its day" with scenarios
 }
 
 test "no statement follows another plot's mistake, a wrong name or a refused plan" with scenarios {
-  file = header + "A-1,1995-06-01,lease,30\nA-2,1990-03-15,lease,25\nA-2,2010-11-20,burial,20\n"
   (more, options, exit_code, named) = each(
     ("A-9,2020-04-04,burial,20\n", "--plot A-1 --plan 2027-01-12,renewal,5", 1, "line 5"),
     ("", "--plot A2", 2, "A2"),
     ("", "--plot A-1 --plan 1995-05-31,renewal,5", 2, "--plan"),
   )
-  result = run("- --on 2027-01-06 {options}", input: file + more)
+  result = run("- --on 2027-01-06 {options}", input: two_plots + more)
   expect result.exit_code == exit_code and result.stdout == "" and result.stderr.contains(named)
 }
 
