@@ -45,6 +45,48 @@ test "the README's example" with scenarios {
   expect run("- --on 2027-01-06", input: example) == CommandResult { stdout: expected }
 }
 
+test "a spreadsheet's export is reported on, and a plot is held on its last day" with scenarios {
+  input = "\u{feff}Years,Name, Plot ,EVENT,Date\r\n\r\n"
+    + " 20 ,\"Ng, Ann\",\"Row 3, no. 4\",Burial,2010-03-04\r\n,,,,\r\n"
+    + "25,,B-2,lease,2002-01-06\r\n"
+    + "25,,\"Row 3, no. 4\",LEASE,1999-08-01\r\n"
+    + "25,,B-3,lease,2002-01-05"
+  expected = """
+    Plot          Expires     Set by                         Lapsed by 2027-01-06
+    Row 3, no. 4  2030-03-04  burial on 2010-03-04 (line 3)  no
+    B-2           2027-01-06  lease on 2002-01-06 (line 5)   no
+    B-3           2027-01-05  lease on 2002-01-05 (line 7)   yes
+
+    """
+  expect run("- --on 2027-01-06", input: input) == CommandResult { stdout: expected }
+}
+
+test "a term from February 29 returns to that day in leap years" with scenarios {
+  file = """
+    plot,date,event,years
+    L-1,2000-02-29,lease,25
+    L-1,2024-05-01,renewal,1
+    L-1,2025-05-01,renewal,2
+    L-1,2026-05-01,renewal,4
+    L-2,2000-02-29,lease,25
+    L-2,2024-05-01,renewal,7
+    L-3,2000-02-29,lease,100
+    L-4,2000-02-28,lease,25
+    L-4,2004-02-29,burial,21
+    L-4,2020-01-01,renewal,3
+
+    """
+  expected = """
+    Plot  Expires     Set by                           Lapsed by 2027-01-06
+    L-1   2032-02-29  renewal on 2026-05-01 (line 5)   no
+    L-2   2032-02-29  renewal on 2024-05-01 (line 7)   no
+    L-3   2100-02-28  lease on 2000-02-29 (line 8)     no
+    L-4   2028-02-29  renewal on 2020-01-01 (line 11)  no
+
+    """
+  expect run("plots.csv --on 2027-01-06", file) == CommandResult { stdout: expected }
+}
+
 test "the day defaults to today, in the clerk's time zone" with scenarios {
   (zone_rule, offset) = each(("EAST-14", 14h), ("WEST12", -12h))
   result = run("TZ={zone_rule} -", input: header)

@@ -35,6 +35,12 @@ test "an open quote is blamed on its own line, and not on a good row below" with
     == CommandResult { exit_code: 1, stderr: "tenure: line 2: a quote isn't closed on this line\n" }
 }
 
+test "two stray quotes don't pass for a blank row" with scenarios {
+  file = header + "A-1,1995-06-01,lease,30\n\"\n\"\nA-2,1995-06-01,lease,30\n"
+  expect run("plots.csv --on 2027-01-06", file)
+    == CommandResult { exit_code: 1, stderr: "tenure: line 3: a quote isn't closed on this line\n" }
+}
+
 test "a mistake in any plot stops a statement, just as it does the report" with scenarios {
   row = each("A-9,2020-04-04,burial,20", "A-9,2020-04-04,lease,", "\u{410}-1,2020-04-04,lease,5")
   input = header + "A-1,1995-06-01,lease,30\n{row}"

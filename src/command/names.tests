@@ -97,6 +97,25 @@ test "plots that differ visibly in an accent, a dot or a stroke are listed apart
   expect run("plots.csv --on 2027-01-06", file) == CommandResult { stdout: expected }
 }
 
+test "one plot's spellings are joined, while the two Cyrillic Ys are listed apart" with scenarios {
+  file = """
+    plot,date,event,years
+    Row A-1,1990-01-01,lease,5
+    \u{423}1,1991-01-01,lease,5
+    \u{4ae}1,2021-01-01,lease,25
+    row\u{a0}Ａ\u{2013}１\u{200b},2020-01-01,burial,20
+
+    """
+  expected = """
+    Plot     Expires     Set by                         Lapsed by 2027-01-06
+    Row A-1  2040-01-01  burial on 2020-01-01 (line 5)  no
+    У1       1996-01-01  lease on 1991-01-01 (line 3)   yes
+    Ү1       2046-01-01  lease on 2021-01-01 (line 4)   no
+
+    """
+  expect run("plots.csv --on 2027-01-06", file) == CommandResult { stdout: expected }
+}
+
 test "a statement spells the plot as the report does" with scenarios {
   (name, spelled) = each(("-north", "-north"), ("A\u{1b}1", "A\u{fffd}1"), ("A\u{200f}1", "A1"))
   input = header + "{name},1990-01-01,lease,5"

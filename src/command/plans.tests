@@ -97,6 +97,12 @@ test "a plan that's malformed, or would get the file refused, is explained" with
     == CommandResult { exit_code: 2, stderr: "tenure: {message}\n" }
 }
 
+test "a malformed plan is reported before a mistake in the file" with scenarios {
+  file = header + "A-1,1995-06-01,lease,30\nA-1,2020-02-30,burial,20\n"
+  result = run("plots.csv --on 2027-01-06 --plot A-1 --plan 2027-01-12,funeral,20", file)
+  expect result.exit_code == 2 and result.stdout == "" and result.stderr.contains("funeral")
+}
+
 test "a plan can't mend the file, or create a plot" with scenarios {
   plan = "--plot A-9 --plan 2000-01-01,lease,5"
   expect run("- {plan}", input: header + "A-9,2020-04-04,burial,20") == CommandResult {

@@ -69,6 +69,25 @@ test "a plot isn't lapsed while someone whose burial is unpaid is resting in it"
   expect run("plots.csv --on 2027-01-06", file) == CommandResult { stdout: expected }
 }
 
+test "a paid renewal adds to the end of an unpaid burial's rest period" with scenarios {
+  file = """
+    plot,date,event,years,paid
+    U-1,2000-06-01,lease,25,yes
+    U-1,2010-03-04,burial,20,no
+    U-2,2000-06-01,lease,25,yes
+    U-2,2010-03-04,burial,20,no
+    U-2,2020-01-01,renewal,10,yes
+
+    """
+  expected = """
+    Plot  Expires     Set by                          Lapsed by 2027-01-06
+    U-1   2030-03-04  burial on 2010-03-04 (line 3)   no
+    U-2   2040-03-04  renewal on 2020-01-01 (line 6)  no
+
+    """
+  expect run("plots.csv --on 2027-01-06", file) == CommandResult { stdout: expected }
+}
+
 test "a wrong paid cell, a wrong unpaid row or a second paid column is a mistake" with scenarios {
   start = "plot,date,event,years,paid\nA-1,1995-06-01,lease,30,yes\n"
   (input, message) = each(

@@ -1,6 +1,6 @@
 // The years that --until quotes, and the day on which to buy them.
 import server/scenarios { CommandResult }
-import ../main { run }
+import ../main { example, header, run }
 
 test "a renewal waits for the latest burial, even an unpaid one that adds nothing" with scenarios {
   file = """
@@ -26,6 +26,25 @@ test "a renewal waits for the latest burial, even an unpaid one that adds nothin
 
     """
   options = "--plot C-5 --plan 2027-03-01,renewal,2 --until 2060-01-01"
+  expect run("plots.csv --on 2027-01-06 {options}", file) == CommandResult { stdout: expected }
+}
+
+test "a renewal waits for a planned lease" with scenarios {
+  file = header + "E-1,1950-01-01,lease,25\n"
+  expected = """
+    Plot E-1
+    Date        Event  Years  From     Expires     Note
+    1950-01-01  lease  25     line 2   1975-01-01  -
+    2027-03-01  lease  10     planned  2037-03-01  -
+    Expires: 2037-03-01
+    Set by: lease on 2027-03-01 (planned)
+    Rest ends: none
+    Lapsed by 2027-01-06: no
+    Years to renew to reach 2040-01-01: 3
+    Renew on or after: 2027-03-01
+
+    """
+  options = "--plot E-1 --plan 2027-03-01,lease,10 --until 2040-01-01"
   expect run("plots.csv --on 2027-01-06 {options}", file) == CommandResult { stdout: expected }
 }
 
@@ -81,13 +100,15 @@ test "there's no day to wait for when no years are needed" with scenarios {
 }
 
 test "an --until that's malformed, or out of reach, is explained" with scenarios {
-  reached = run("plots.csv --plot A-1 --until 9999-06-01")
+  file = each(example, header + "A-1,1995-06-01,lease,30\n")
+  until = "plots.csv {each("", "--on 2027-01-06")} --plot A-1 --until"
+  reached = run("{until} 9999-06-01", file)
   expect reached.stdout.ends_with("\nYears to renew to reach 9999-06-01: 7974\n")
-  expect run("plots.csv --plot A-1 --until 9999-06-02") == CommandResult {
+  expect run("{until} 9999-06-02", file) == CommandResult {
     exit_code: 2,
     stderr: "tenure: --until 9999-06-02: a renewal would have to run past the year 9999\n",
   }
 
-  result = run("plots.csv --plot A-1 --until {each("2050", "2050-02-29", "10000-01-01")}")
+  result = run("{until} {each("2050", "2050-02-29", "10000-01-01")}", file)
   expect result.exit_code == 2 and result.stdout == "" and result.stderr.contains("--until")
 }
