@@ -1,7 +1,8 @@
 // Gathers each plot's events, and reports where it stands on a given day.
 import time { Date }
 import unicode
-import ./names
+import ./look_alikes
+import ./names { is_same_plot }
 import ./register { Entry, InvalidFile, Mistake }
 import ./tenure { Event, Expiry }
 
@@ -11,7 +12,7 @@ pub data Standing { plot: Text, expiry: Expiry, has_lapsed: Bool }
 // burial under one spelling wouldn't protect the other.
 pub fn standings(entries: [Entry], day: Date) -> List<Standing> {
   claim succeeds
-    == (can_tell_apart(entries)
+    == (look_alikes.can_tell_apart(entries)
       and every entry in entries { tenure.is_valid(history_of(entry.plot, entries)) })
 
   // Every plot is listed, and only once.
@@ -34,7 +35,7 @@ pub fn standings(entries: [Entry], day: Date) -> List<Standing> {
     every standing in result { respects_rest(standing, entries, day) }
   }
 
-  check_look_alikes(entries)
+  look_alikes.check(entries)
 
   var found = List<Standing>(), mistakes = List<Mistake>()
   groups = entries.group_by(entry => names.key(entry.plot))
@@ -77,76 +78,6 @@ pub fn standings(entries: [Entry], day: Date) -> List<Standing> {
   if not mistakes.is_empty() { fail InvalidFile { mistakes } }
 
   found
-}
-
-// Names that look alike may be one plot or two. Parting one plot could free a grave too soon, and
-// joining two would lose one and give its renewals to the other, so the clerk has to say which.
-fn check_look_alikes(entries: [Entry]) {
-  claim succeeds == can_tell_apart(entries)
-
-  var mistakes = List<Mistake>()
-  groups = entries.group_by(entry => names.outline(names.key(entry.plot)))
-  for outline, rows in groups {
-    invariant if mistakes.is_empty() {
-      every a in entries {
-        _rest.has(names.outline(names.key(a.plot))) or every b in entries {
-          if is_alike(a.plot, b.plot) { is_same_plot(a.plot, b.plot) }
-        }
-      }
-    } else {
-      not can_tell_apart(entries)
-    }
-
-    prove rows == entries.filter(entry => names.outline(names.key(entry.plot)) == outline)
-
-    // Nearly every outline belongs to just one plot.
-    key = names.key(rows[0].plot)
-    if rows.any(row => names.key(row.plot) != key) { mistakes.append(look_alikes(rows)) }
-  }
-
-  if not mistakes.is_empty() { fail InvalidFile { mistakes } }
-}
-
-// A plot's name, with the first row that has it.
-data Spelling { key: Text, glyphs: List<names.Glyph>, row: Entry }
-
-// The rows' names all have the same outline.
-fn look_alikes(rows: [Entry]) -> List<Mistake> {
-  claim result.is_empty() == every a in rows {
-    every b in rows { not are_confused(names.key(a.plot), names.key(b.plot)) }
-  }
-
-  spellings = rows
-    .group_by(row => names.key(row.plot))
-    .map((key, own) => Spelling { key, glyphs: names.glyphs(key), row: own[0] })
-
-  prove every spelling in spellings {
-    spelling.glyphs == names.glyphs(spelling.key)
-      and any row in rows { spelling.key == names.key(row.plot) }
-  }
-
-  var mistakes = List<Mistake>()
-  for at, first in spellings {
-    invariant mistakes.is_empty() == every a in spellings[..at] {
-      every b in spellings { not are_confused(a.key, b.key) }
-    }
-
-    found = spellings.find_where(other => {
-      other.key != first.key and names.may_be_confused(first.glyphs, other.glyphs)
-    }) else continue
-
-    proof names.confusion_is_mutual(first.glyphs, spellings[found].glyphs)
-    if found < at { continue }  // Names that are all alike make one mistake, with the earliest.
-
-    other = spellings[found].row
-    mistakes.push(Mistake {
-      line: other.event.line,
-      message: "plot {other.plot}: it could be {first.row.plot} on line {first.row.event.line}, "
-        + "typed with other letters: copy one name over the other, or make them plainly different",
-    })
-  }
-
-  mistakes
 }
 
 // `rows` are all of one plot's, and no others.
@@ -212,25 +143,6 @@ pub spec fn says_the_same(a: Standing, b: Standing) -> Bool {
     and a.has_lapsed == b.has_lapsed
 }
 
-pub spec fn is_same_plot(a: Str, b: Str) -> Bool { names.key(a) == names.key(b) }
-
-spec fn is_alike(a: Str, b: Str) -> Bool {
-  names.outline(names.key(a)) == names.outline(names.key(b))
-    and names.may_be_confused(names.glyphs(names.key(a)), names.glyphs(names.key(b)))
-}
-
-spec fn are_confused(key: Str, other_key: Str) -> Bool {
-  key != other_key and names.may_be_confused(names.glyphs(key), names.glyphs(other_key))
-}
-
-spec fn can_tell_apart(entries: [Entry]) -> Bool {
-  every a in entries {
-    every b in entries {
-      if is_alike(a.plot, b.plot) { is_same_plot(a.plot, b.plot) }
-    }
-  }
-}
-
 pub spec fn rows_of(plot: Str, entries: [Entry]) -> List<Entry> {
   entries.filter(entry => names.key(entry.plot) == names.key(plot))
 }
@@ -259,7 +171,7 @@ pub spec fn is_right(standing: Standing, entries: [Entry], day: Date) -> Bool {
 spec fn respects_rest(standing: Standing, entries: [Entry], day: Date) -> Bool {
   opaque
   every entry in entries {
-    if is_same_plot(entry.plot, standing.plot) or is_alike(entry.plot, standing.plot) {
+    if is_same_plot(entry.plot, standing.plot) or look_alikes.is_alike(entry.plot, standing.plot) {
       not (standing.has_lapsed and tenure.is_resting(entry.event, day))
     }
   }

@@ -33,13 +33,13 @@ pub fn of(entries: [Entry], name: Str, plans: [Plan], until: Date?, day: Date) -
 
   // It's refused for just these reasons.
   claim succeeds
-    == (entries.any(entry => report.is_same_plot(entry.plot, name))
+    == (entries.any(entry => names.is_same_plot(entry.plot, name))
       and tenure.is_valid(whole_history)
       and (until is not some(date) or tenure.can_be_renewed_to(whole_history, date)))
 
   // It meets the report's own rule, for the file with the plans in it.
   claim if succeeds {
-    report.is_same_plot(result.standing.plot, name)
+    names.is_same_plot(result.standing.plot, name)
       and report.is_right(result.standing, with_plans, day)
   }
 
@@ -174,7 +174,7 @@ pub proof fn agrees_with_report(
   require with_plans == entries + as_rows(plans, name, last_line_of(entries))
   require of(entries, name, plans, until, day) returns statement and statement.standing == stated
   require report.standings(with_plans, day) returns plots and plots.has(listed)
-  require report.is_same_plot(listed.plot, name)
+  require names.is_same_plot(listed.plot, name)
 
   claim report.says_the_same(stated, listed)
 
