@@ -1,5 +1,5 @@
 // When one plot's lease expires, given its history.
-part guarantees, set_by
+part tenure/expiry_rules, tenure/statement_rules, tenure/guarantees, tenure/lemmas
 
 import time { Date }
 import ./anniversary { Anniversary, Years }
@@ -209,219 +209,4 @@ fn Event.counted_from(self, start: Anniversary) -> Anniversary {
   // An unpaid fee buys no time, but a rest period isn't bought: the grave can't be disturbed.
   years: Years = if @is_paid or @kind is :burial { @years } else { 0 }
   start.plus(years) else fail InvalidHistory { line: @line, flaw: :past_calendar }
-}
-
-// The rules, for proofs.
-
-// Writes a day as the number YYYYMMDD, which works for February 29 in any year.
-spec fn stamp(year: Int, month: Int, day: Int) -> Int { year * 10_000 + month * 100 + day }
-
-// A day is within the rest period if, that many years earlier, it wasn't yet past the burial. That
-// doesn't depend on whether its fee was paid.
-pub spec fn is_resting(burial: Event, day: Date) -> Bool {
-  burial.kind is :burial
-    and stamp(day.year - burial.years, day.month, day.day)
-      <= stamp(burial.date.year, burial.date.month, burial.date.day)
-}
-
-// An unpaid lease or renewal is as if its years were 0.
-spec fn years_counted(event: Event) -> Int {
-  if event.kind is :lease | :renewal and not event.is_paid { 0 } else { event.years }
-}
-
-spec fn years_renewed_since(history: [Event], day: Date) -> Int {
-  history.sum(event => if event.kind is :renewal and event.date >= day {
-    years_counted(event)
-  } else {
-    0
-  })
-}
-
-// A lease or a burial promises its own years, plus those of every renewal from its day on.
-spec fn promise(history: [Event], event: Event) -> Int {
-  year = event.date.year + years_counted(event) + years_renewed_since(history, event.date)
-  stamp(year, event.date.month, event.date.day)
-}
-
-spec fn keeps_every_promise(history: [Event], end: Anniversary) -> Bool {
-  every event in history {
-    event.kind is :renewal or promise(history, event) <= stamp(end.year, end.month, end.day)
-  }
-}
-
-spec fn is_promised(history: [Event], end: Anniversary) -> Bool {
-  any event in history {
-    event.kind is not :renewal and promise(history, event) == stamp(end.year, end.month, end.day)
-  }
-}
-
-// The plot is held until the last promise runs out, and no longer.
-pub spec fn is_expiry_of(history: [Event], expiry: Expiry) -> Bool {
-  opaque
-  keeps_every_promise(history, expiry.end) and is_promised(history, expiry.end)
-}
-
-pub spec fn is_valid(history: [Event]) -> Bool {
-  opaque
-  is_leased(history) and fits_calendar(history)
-}
-
-spec fn fits_calendar(history: [Event]) -> Bool {
-  every event in history {
-    event.kind is :renewal or promise(history, event) <= stamp(9999, 12, 31)
-  }
-}
-
-spec fn is_leased(history: [Event]) -> Bool {
-  any lease in history {
-    lease.kind is :lease
-      and every event in history { event.kind is not :renewal or lease.date <= event.date }
-  }
-}
-
-// Events take effect by date. On one day, it's leases, burials and then renewals, each by line.
-spec fn comes_before(a: Event, b: Event) -> Bool {
-  (a.date, a.kind is :renewal, a.kind is :burial, a.line)
-    < (b.date, b.kind is :renewal, b.kind is :burial, b.line)
-}
-
-// "Set by" is the event with which the history first reaches its expiry date. The events before it
-// fall short of that date, and none after it is needed.
-pub spec fn is_set_by(history: [Event], expiry: Expiry) -> Bool {
-  opaque
-  history.has(expiry.set_by)
-    and not reaches(history.filter(event => comes_before(event, expiry.set_by)), expiry.date())
-    and reaches(history.filter(event => not comes_before(expiry.set_by, event)), expiry.date())
-}
-
-spec fn reaches(history: [Event], day: Date) -> Bool {
-  any event in history {
-    event.kind is not :renewal and promise(history, event) >= stamp(day.year, day.month, day.day)
-  }
-}
-
-// Each event is listed once, in order, with the expiry that it and those above it give.
-pub spec fn is_timeline_of(history: [Event], steps: [Step]) -> Bool {
-  opaque
-  events = steps.map(step => step.event)
-  is_permutation(events, history)
-    and is_in_order(events)
-    and every i, step in steps { is_expiry_after(events, i, step.expiry) }
-}
-
-spec fn is_expiry_after(events: [Event], at: Int, expiry: Expiry) -> Bool {
-  opaque
-  0 <= at < events.size and is_expiry_of(events[..at + 1], expiry)
-}
-
-pub spec fn never_goes_back(steps: [Step]) -> Bool {
-  every i in 1..steps.size { steps[i - 1].expiry.date() <= steps[i].expiry.date() }
-}
-
-// Someone is resting on each day up to `end`, and nobody is after it.
-pub spec fn is_end_of_rest(history: [Event], end: Date?) -> Bool {
-  every day: Date {
-    (end is some(last) and day <= last) == any event in history { is_resting(event, day) }
-  }
-}
-
-// A lease or a burial is still to come on each day from `day` that's before `last`, and on no
-// other.
-pub spec fn is_last_to_come(history: [Event], day: Date, last: Date?) -> Bool {
-  opaque
-  every now: Date {
-    if now >= day {
-      (last is some(date) and now < date)
-        == any event in history { event.kind is :lease | :burial and event.date > now }
-    }
-  } and (last is not some(date) or date > day)
-}
-
-// The renewal that's quoted is paid for, and has no lease or burial after its day.
-spec fn is_last_renewal(renewal: Event, history: [Event]) -> Bool {
-  renewal.kind is :renewal
-    and renewal.is_paid
-    and every event in history { event.kind is :renewal or event.date <= renewal.date }
-}
-
-// One more renewal for `years` is accepted and holds the plot on `day`, and no shorter one does.
-pub spec fn is_fewest_to_hold(history: [Event], day: Date, years: Years) -> Bool {
-  opaque
-  every renewal: Event {
-    if is_last_renewal(renewal, history) and renewal.years <= years {
-      is_valid(history + [renewal])
-        and reaches(history + [renewal], day) == (renewal.years == years)
-    }
-  }
-}
-
-// A paid renewal for `years` that's dated `bought` is accepted, and holds the plot on `day`.
-pub spec fn is_held_if_renewed(history: [Event], bought: Date, years: Years, day: Date) -> Bool {
-  opaque
-  every line: Int {
-    renewed = history + [Event { date: bought, kind: :renewal, years, line }]
-    is_valid(renewed) and reaches(renewed, day)
-  }
-}
-
-pub spec fn can_be_renewed_to(history: [Event], day: Date) -> Bool {
-  opaque
-  any renewal: Event {
-    is_last_renewal(renewal, history)
-      and is_valid(history + [renewal])
-      and reaches(history + [renewal], day)
-  }
-}
-
-// That's all that "Set by" shows of an event.
-pub spec fn is_same_row(a: Event, b: Event) -> Bool {
-  a.date == b.date and a.kind == b.kind and a.line == b.line
-}
-
-spec fn is_in_order(events: [Event]) -> Bool {
-  every j in 0..events.size {
-    every i in 0..j { not comes_before(events[j], events[i]) }
-  }
-}
-
-proof fn promises_ignore_order(a: [Event], b: [Event]) {
-  require is_permutation(a, b)
-  claim every day: Date { years_renewed_since(a, day) == years_renewed_since(b, day) }
-}
-
-// One more event adds its years to every earlier promise if it's a renewal, and else changes none.
-proof fn next_event(events: [Event], at: Int) {
-  require is_in_order(events), 0 <= at < events.size
-  claim if events[at].kind is :renewal {
-    every event in events[..at] {
-      promise(events[..at + 1], event)
-        == promise(events[..at], event) + years_counted(events[at]) * 10_000
-    }
-  } else {
-    years_renewed_since(events[..at + 1], events[at].date) == 0 and every event in events[..at] {
-      promise(events[..at + 1], event) == promise(events[..at], event)
-    }
-  }
-
-  claim every event in events { promise(events[..at + 1], event) <= promise(events, event) }
-}
-
-proof fn next_step(events: [Event], at: Int, before: Expiry) {
-  require is_in_order(events), 0 < at < events.size, is_expiry_after(events, at - 1, before)
-  claim if before.after(events[at]) returns next {
-    is_expiry_after(events, at, next)
-  } else {
-    not fits_calendar(events)
-  }
-
-  prove keeps_every_promise(events[..at], before.end) and is_promised(events[..at], before.end)
-
-  next_event(events, at)
-}
-
-proof fn same_events_same_expiry(a: [Event], b: [Event], found: Expiry) {
-  require is_permutation(a, b), is_expiry_of(a, found)
-  claim is_expiry_of(b, found)
-
-  promises_ignore_order(a, b)
 }

@@ -106,6 +106,14 @@ pub proof fn short_renewals_are_bounded(
   }
 }
 
+pub proof fn order_is_ignored(a: History, b: History) {
+  require is_permutation(a, b), is_valid(a)
+
+  claim expiry(a).date() == expiry(b).date()
+
+  same_events_same_date(a, b, expiry(a), expiry(b))
+}
+
 // The years that are quoted are enough, and fewer aren't. If none are, no renewal would do.
 pub proof fn quoted_years_are_fewest(history: [Event], found: Expiry, day: Date) {
   require is_valid(history), is_expiry_of(history, found)
@@ -149,44 +157,4 @@ pub proof fn quoted_years_hold(
   require is_last_to_come(history, day, last), is_fewest_to_hold(history, until, years)
 
   claim is_held_if_renewed(history, last else day, years, until)
-}
-
-proof fn last_renewal_adds_its_years(history: [Event], found: Expiry, renewal: Event, day: Date) {
-  require is_valid(history), is_expiry_of(history, found), is_last_renewal(renewal, history)
-
-  claim is_valid(history + [renewal]) == (found.end.plus(renewal.years) is not none)
-  claim if found.end.plus(renewal.years) is some(end) {
-    reaches(history + [renewal], day) == (end.date() >= day)
-  }
-
-  spec renewed = history + [renewal]
-  prove every event in history {
-    event.kind is :renewal
-      or promise(renewed, event) == promise(history, event) + renewal.years * 10_000
-  }
-}
-
-pub proof fn order_is_ignored(a: History, b: History) {
-  require is_permutation(a, b), is_valid(a)
-
-  claim expiry(a).date() == expiry(b).date()
-
-  same_events_same_date(a, b, expiry(a), expiry(b))
-}
-
-pub proof fn same_events_same_date(a: [Event], b: [Event], of_a: Expiry, of_b: Expiry) {
-  require is_permutation(a, b)
-
-  claim is_valid(a) == is_valid(b)
-  claim if is_expiry_of(a, of_a) and is_expiry_of(b, of_b) { of_a.date() == of_b.date() }
-
-  promises_ignore_order(a, b)
-  if is_expiry_of(a, of_a) and is_expiry_of(b, of_b) { only_one_end(a, of_a.end, of_b.end) }
-}
-
-proof fn only_one_end(history: [Event], a: Anniversary, b: Anniversary) {
-  require keeps_every_promise(history, a), is_promised(history, a)
-  require keeps_every_promise(history, b), is_promised(history, b)
-
-  claim a == b
 }

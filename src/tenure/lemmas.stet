@@ -1,0 +1,165 @@
+// Steps that the proofs need on the way. What they add up to is in guarantees.stet.
+part of tenure
+
+// Replaying the events one at a time.
+
+// One more event adds its years to every earlier promise if it's a renewal, and else changes none.
+proof fn next_event(events: [Event], at: Int) {
+  require is_in_order(events), 0 <= at < events.size
+  claim if events[at].kind is :renewal {
+    every event in events[..at] {
+      promise(events[..at + 1], event)
+        == promise(events[..at], event) + years_counted(events[at]) * 10_000
+    }
+  } else {
+    years_renewed_since(events[..at + 1], events[at].date) == 0 and every event in events[..at] {
+      promise(events[..at + 1], event) == promise(events[..at], event)
+    }
+  }
+
+  claim every event in events { promise(events[..at + 1], event) <= promise(events, event) }
+}
+
+proof fn next_step(events: [Event], at: Int, before: Expiry) {
+  require is_in_order(events), 0 < at < events.size, is_expiry_after(events, at - 1, before)
+  claim if before.after(events[at]) returns next {
+    is_expiry_after(events, at, next)
+  } else {
+    not fits_calendar(events)
+  }
+
+  prove keeps_every_promise(events[..at], before.end) and is_promised(events[..at], before.end)
+
+  next_event(events, at)
+}
+
+proof fn first_to_reach(events: [Event], at: Int, found: Expiry) {
+  require is_in_order(events), 0 <= at < events.size, events[at] == found.set_by
+  require reaches(events[..at + 1], found.date()), not reaches(events[..at], found.date())
+
+  claim is_set_by(events, found)
+
+  spec earlier = events.filter(event => comes_before(event, found.set_by))
+  prove events == events[..at] + events[at..]
+  prove earlier == events[..at].filter(event => comes_before(event, found.set_by))
+
+  // Leaving out the events that tie with it can only lose renewals.
+  prove every day: Date {
+    years_renewed_since(earlier, day) <= years_renewed_since(events[..at], day)
+  }
+
+  more_reaches_as_far(earlier, events[..at], found.date())
+
+  spec so_far = events.filter(event => not comes_before(found.set_by, event))
+  spec ties = events[at + 1..].filter(event => not comes_before(found.set_by, event))
+  prove events == events[..at + 1] + events[at + 1..]
+  prove every event in events[..at + 1] { not comes_before(found.set_by, event) }
+  prove so_far == events[..at + 1] + ties
+  more_reaches_as_far(events[..at + 1], so_far, found.date())
+}
+
+proof fn more_reaches_as_far(fewer: [Event], more: [Event], day: Date) {
+  require every event in fewer { more.has(event) }
+  require every since: Date {
+    years_renewed_since(fewer, since) <= years_renewed_since(more, since)
+  }
+
+  claim if reaches(fewer, day) { reaches(more, day) }
+}
+
+proof fn last_renewal_adds_its_years(history: [Event], found: Expiry, renewal: Event, day: Date) {
+  require is_valid(history), is_expiry_of(history, found), is_last_renewal(renewal, history)
+
+  claim is_valid(history + [renewal]) == (found.end.plus(renewal.years) is not none)
+  claim if found.end.plus(renewal.years) is some(end) {
+    reaches(history + [renewal], day) == (end.date() >= day)
+  }
+
+  spec renewed = history + [renewal]
+  prove every event in history {
+    event.kind is :renewal
+      or promise(renewed, event) == promise(history, event) + renewal.years * 10_000
+  }
+}
+
+// The rules ignore the order of the events.
+
+proof fn promises_ignore_order(a: [Event], b: [Event]) {
+  require is_permutation(a, b)
+  claim every day: Date { years_renewed_since(a, day) == years_renewed_since(b, day) }
+}
+
+proof fn same_events_same_expiry(a: [Event], b: [Event], found: Expiry) {
+  require is_permutation(a, b), is_expiry_of(a, found)
+  claim is_expiry_of(b, found)
+
+  promises_ignore_order(a, b)
+}
+
+pub proof fn same_events_same_date(a: [Event], b: [Event], of_a: Expiry, of_b: Expiry) {
+  require is_permutation(a, b)
+
+  claim is_valid(a) == is_valid(b)
+  claim if is_expiry_of(a, of_a) and is_expiry_of(b, of_b) { of_a.date() == of_b.date() }
+
+  promises_ignore_order(a, b)
+  if is_expiry_of(a, of_a) and is_expiry_of(b, of_b) { only_one_end(a, of_a.end, of_b.end) }
+}
+
+proof fn set_by_ignores_order(a: [Event], b: [Event], found: Expiry) {
+  require is_permutation(a, b), is_set_by(a, found)
+
+  claim is_set_by(b, found)
+
+  prove a.has(found.set_by)
+
+  permutation_has_same_items(a, b)
+  reaching_ignores_order(
+    a.filter(event => comes_before(event, found.set_by)),
+    b.filter(event => comes_before(event, found.set_by)),
+    found.date(),
+  )
+  reaching_ignores_order(
+    a.filter(event => not comes_before(found.set_by, event)),
+    b.filter(event => not comes_before(found.set_by, event)),
+    found.date(),
+  )
+}
+
+proof fn reaching_ignores_order(a: [Event], b: [Event], day: Date) {
+  require is_permutation(a, b)
+
+  claim reaches(a, day) == reaches(b, day)
+}
+
+// The rules allow only one answer.
+
+proof fn only_one_end(history: [Event], a: Anniversary, b: Anniversary) {
+  require keeps_every_promise(history, a), is_promised(history, a)
+  require keeps_every_promise(history, b), is_promised(history, b)
+
+  claim a == b
+}
+
+pub proof fn only_one_set_by(history: [Event], a: Expiry, b: Expiry) {
+  require is_set_by(history, a), is_set_by(history, b), a.date() == b.date()
+
+  claim is_same_row(a.set_by, b.set_by)
+
+  set_by_is_first(history, a, b)
+  set_by_is_first(history, b, a)  // So neither comes before the other.
+}
+
+proof fn set_by_is_first(history: [Event], a: Expiry, b: Expiry) {
+  require is_set_by(history, a), is_set_by(history, b), a.date() == b.date()
+
+  claim not comes_before(a.set_by, b.set_by)
+
+  if comes_before(a.set_by, b.set_by) {
+    more_reaches_as_far(
+      history.filter(event => not comes_before(a.set_by, event)),
+      history.filter(event => comes_before(event, b.set_by)),
+      a.date(),
+    )
+  }
+}
