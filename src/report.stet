@@ -109,12 +109,8 @@ pub proof fn order_is_ignored(a: [Entry], b: [Entry], day: Date, of_a: Standing,
   prove is_right(of_a, a, day) and is_right(of_b, b, day)
   prove is_permutation(rows_of(of_a.plot, a), rows_of(of_b.plot, b))
 
-  tenure.same_events_same_date(
-    history_of(of_a.plot, a),
-    history_of(of_b.plot, b),
-    of_a.expiry,
-    of_b.expiry,
-  )
+  tenure.expiry_ignores_order(history_of(of_a.plot, a), history_of(of_b.plot, b), of_a.expiry)
+  tenure.only_one_expiry(history_of(of_b.plot, b), of_a.expiry, of_b.expiry)
 }
 
 // The rule for a standing leaves no choice in anything that's printed.
@@ -125,7 +121,7 @@ pub proof fn only_one_is_right(a: Standing, b: Standing, entries: [Entry], day: 
 
   same_plot_same_rows(a.plot, b.plot, entries)
   spec history = history_of(a.plot, entries)
-  tenure.same_events_same_date(history, history, a.expiry, b.expiry)
+  tenure.only_one_expiry(history, a.expiry, b.expiry)
   tenure.only_one_set_by(history, a.expiry, b.expiry)
 }
 

@@ -102,12 +102,7 @@ pub fn of(entries: [Entry], name: Str, plans: [Plan], until: Date?, day: Date) -
     any event in history { tenure.is_resting(event, end) }
   }
 
-  proof tenure.same_events_same_date(
-    history,
-    history,
-    standing.expiry,
-    steps[steps.size - 1].expiry,
-  )
+  proof tenure.only_one_expiry(history, standing.expiry, steps[steps.size - 1].expiry)
   proof if until is some(date) {
     tenure.quoted_years_are_fewest(history, standing.expiry, date)
   }

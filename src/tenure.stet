@@ -81,7 +81,7 @@ pub fn timeline(history: History) -> List<Step> {
   prove events[0].kind is not :renewal  // No renewal comes before the first lease.
   proof promises_ignore_order(events, history)
   steps = replay_steps(events)
-  proof same_events_same_expiry(events, history, steps[events.size - 1].expiry)
+  proof expiry_ignores_order(events, history, steps[events.size - 1].expiry)
   steps
 }
 
@@ -131,7 +131,7 @@ fn replay(events: History) -> Expiry {
     invariant keeps_every_promise(events[..at], current.end)
     invariant is_promised(events[..at], current.end)
 
-    proof next_event(events, at)
+    proof promises_after_one_more_event(events, at)
     spec before = current
     current = current.after(events[at])
     spec moved_at = if current.date() == before.date() { moved_at } else { at }
@@ -162,7 +162,7 @@ fn replay_steps(events: History) -> List<Step> {
       step.event == events[i] and is_expiry_after(events, i, step.expiry)
     }
 
-    proof next_step(events, at, current)
+    proof expiry_stays_exact(events, at, current)
     current = current.after(events[at])
     steps.push(Step { event: events[at], expiry: current })
   }

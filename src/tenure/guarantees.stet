@@ -1,7 +1,7 @@
 // What a family can count on, proved for every history that `expiry` accepts.
 part of tenure
 
-// This holds wherever the burial falls among the other events, and whatever is renewed after it.
+// A burial never makes the date earlier, wherever it falls and whatever is renewed after it.
 pub proof fn burial_never_shortens(history: History, burial: Event, extended: History) {
   require burial.kind is :burial, extended == history + [burial]
   require is_valid(history), is_valid(extended)
@@ -37,6 +37,7 @@ pub proof fn unpaid_never_lengthens(
   prove keeps_every_promise(marked, expiry(history).end)
 }
 
+// A term that began on February 29 ends on the last day of February.
 pub proof fn leap_day_returns(history: History) {
   require is_valid(history)
   require every event in history {
@@ -47,7 +48,7 @@ pub proof fn leap_day_returns(history: History) {
     == time.YearMonth { year: expiry(history).end.year, month: 2 }.last_day()
 }
 
-// The short renewals may be bought on any days, as long as no lease or burial comes between them.
+// Short renewals end on the same date as one long one, if no lease or burial comes between them.
 pub proof fn short_renewals_add_up(
   history: History,
   short: [Event],
@@ -70,8 +71,7 @@ pub proof fn short_renewals_add_up(
     event.kind is :renewal or promise(with_short, event) == promise(with_long, event)
   }
 
-  spec end = expiry(with_long).end
-  only_one_end(with_short, expiry(with_short).end, end)
+  only_one_expiry(with_short, expiry(with_short), expiry(with_long))
 }
 
 // A lease or a burial between the short renewals may already cover the years that were bought
@@ -106,12 +106,14 @@ pub proof fn short_renewals_are_bounded(
   }
 }
 
+// The order of the rows doesn't change the date.
 pub proof fn order_is_ignored(a: History, b: History) {
   require is_permutation(a, b), is_valid(a)
 
   claim expiry(a).date() == expiry(b).date()
 
-  same_events_same_date(a, b, expiry(a), expiry(b))
+  expiry_ignores_order(a, b, expiry(a))
+  only_one_expiry(b, expiry(a), expiry(b))
 }
 
 // The years that are quoted are enough, and fewer aren't. If none are, no renewal would do.
@@ -122,14 +124,14 @@ pub proof fn quoted_years_are_fewest(history: [Event], found: Expiry, day: Date)
   claim if found.end.years_to_reach(day) is some(years) { is_fewest_to_hold(history, day, years) }
 
   prove every renewal: Event {
-    if is_last_renewal(renewal, history) {
+    if counts_in_full(renewal, history) {
       is_valid(history + [renewal]) == (found.end.plus(renewal.years) is not none)
         and if found.end.plus(renewal.years) is some(end) {
           reaches(history + [renewal], day) == (end.date() >= day)
         }
     }
   } by {
-    last_renewal_adds_its_years(history, found, renewal, day)
+    full_renewal_adds_its_years(history, found, renewal, day)
   }
 
   if found.end.years_to_reach(day) is some(years) {
@@ -140,7 +142,7 @@ pub proof fn quoted_years_are_fewest(history: [Event], found: Expiry, day: Date)
       line: 0,
     }
 
-    prove is_last_renewal(renewal, history)
+    prove counts_in_full(renewal, history)
       and is_valid(history + [renewal])
       and reaches(history + [renewal], day)
   }

@@ -4,7 +4,7 @@ part of tenure
 // Replaying the events one at a time.
 
 // One more event adds its years to every earlier promise if it's a renewal, and else changes none.
-proof fn next_event(events: [Event], at: Int) {
+proof fn promises_after_one_more_event(events: [Event], at: Int) {
   require is_in_order(events), 0 <= at < events.size
   claim if events[at].kind is :renewal {
     every event in events[..at] {
@@ -20,7 +20,8 @@ proof fn next_event(events: [Event], at: Int) {
   claim every event in events { promise(events[..at + 1], event) <= promise(events, event) }
 }
 
-proof fn next_step(events: [Event], at: Int, before: Expiry) {
+// `Expiry.after` gives the right expiry for one more event, or fails because the calendar runs out.
+proof fn expiry_stays_exact(events: [Event], at: Int, before: Expiry) {
   require is_in_order(events), 0 < at < events.size, is_expiry_after(events, at - 1, before)
   claim if before.after(events[at]) returns next {
     is_expiry_after(events, at, next)
@@ -30,9 +31,10 @@ proof fn next_step(events: [Event], at: Int, before: Expiry) {
 
   prove keeps_every_promise(events[..at], before.end) and is_promised(events[..at], before.end)
 
-  next_event(events, at)
+  promises_after_one_more_event(events, at)
 }
 
+// This takes "Set by" from a position in the sorted events to the rule, which has no positions.
 proof fn first_to_reach(events: [Event], at: Int, found: Expiry) {
   require is_in_order(events), 0 <= at < events.size, events[at] == found.set_by
   require reaches(events[..at + 1], found.date()), not reaches(events[..at], found.date())
@@ -67,21 +69,6 @@ proof fn more_reaches_as_far(fewer: [Event], more: [Event], day: Date) {
   claim if reaches(fewer, day) { reaches(more, day) }
 }
 
-proof fn last_renewal_adds_its_years(history: [Event], found: Expiry, renewal: Event, day: Date) {
-  require is_valid(history), is_expiry_of(history, found), is_last_renewal(renewal, history)
-
-  claim is_valid(history + [renewal]) == (found.end.plus(renewal.years) is not none)
-  claim if found.end.plus(renewal.years) is some(end) {
-    reaches(history + [renewal], day) == (end.date() >= day)
-  }
-
-  spec renewed = history + [renewal]
-  prove every event in history {
-    event.kind is :renewal
-      or promise(renewed, event) == promise(history, event) + renewal.years * 10_000
-  }
-}
-
 // The rules ignore the order of the events.
 
 proof fn promises_ignore_order(a: [Event], b: [Event]) {
@@ -89,21 +76,13 @@ proof fn promises_ignore_order(a: [Event], b: [Event]) {
   claim every day: Date { years_renewed_since(a, day) == years_renewed_since(b, day) }
 }
 
-proof fn same_events_same_expiry(a: [Event], b: [Event], found: Expiry) {
-  require is_permutation(a, b), is_expiry_of(a, found)
-  claim is_expiry_of(b, found)
-
-  promises_ignore_order(a, b)
-}
-
-pub proof fn same_events_same_date(a: [Event], b: [Event], of_a: Expiry, of_b: Expiry) {
+pub proof fn expiry_ignores_order(a: [Event], b: [Event], found: Expiry) {
   require is_permutation(a, b)
 
   claim is_valid(a) == is_valid(b)
-  claim if is_expiry_of(a, of_a) and is_expiry_of(b, of_b) { of_a.date() == of_b.date() }
+  claim if is_expiry_of(a, found) { is_expiry_of(b, found) }
 
   promises_ignore_order(a, b)
-  if is_expiry_of(a, of_a) and is_expiry_of(b, of_b) { only_one_end(a, of_a.end, of_b.end) }
 }
 
 proof fn set_by_ignores_order(a: [Event], b: [Event], found: Expiry) {
@@ -134,11 +113,10 @@ proof fn reaching_ignores_order(a: [Event], b: [Event], day: Date) {
 
 // The rules allow only one answer.
 
-proof fn only_one_end(history: [Event], a: Anniversary, b: Anniversary) {
-  require keeps_every_promise(history, a), is_promised(history, a)
-  require keeps_every_promise(history, b), is_promised(history, b)
+pub proof fn only_one_expiry(history: [Event], a: Expiry, b: Expiry) {
+  require is_expiry_of(history, a), is_expiry_of(history, b)
 
-  claim a == b
+  claim a.end == b.end
 }
 
 pub proof fn only_one_set_by(history: [Event], a: Expiry, b: Expiry) {
@@ -161,5 +139,22 @@ proof fn set_by_is_first(history: [Event], a: Expiry, b: Expiry) {
       history.filter(event => comes_before(event, b.set_by)),
       a.date(),
     )
+  }
+}
+
+// Quoting a renewal.
+
+proof fn full_renewal_adds_its_years(history: [Event], found: Expiry, renewal: Event, day: Date) {
+  require is_valid(history), is_expiry_of(history, found), counts_in_full(renewal, history)
+
+  claim is_valid(history + [renewal]) == (found.end.plus(renewal.years) is not none)
+  claim if found.end.plus(renewal.years) is some(end) {
+    reaches(history + [renewal], day) == (end.date() >= day)
+  }
+
+  spec renewed = history + [renewal]
+  prove every event in history {
+    event.kind is :renewal
+      or promise(renewed, event) == promise(history, event) + renewal.years * 10_000
   }
 }

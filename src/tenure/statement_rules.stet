@@ -38,8 +38,9 @@ pub spec fn is_last_to_come(history: [Event], day: Date, last: Date?) -> Bool {
   } and (last is not some(date) or date > day)
 }
 
-// The renewal that's quoted is paid for, and has no lease or burial after its day.
-spec fn is_last_renewal(renewal: Event, history: [Event]) -> Bool {
+// A renewal is sure to add all its years if it's paid for, and no lease or burial is dated after
+// it. Other renewals may be.
+spec fn counts_in_full(renewal: Event, history: [Event]) -> Bool {
   renewal.kind is :renewal
     and renewal.is_paid
     and every event in history { event.kind is :renewal or event.date <= renewal.date }
@@ -49,7 +50,7 @@ spec fn is_last_renewal(renewal: Event, history: [Event]) -> Bool {
 pub spec fn is_fewest_to_hold(history: [Event], day: Date, years: Years) -> Bool {
   opaque
   every renewal: Event {
-    if is_last_renewal(renewal, history) and renewal.years <= years {
+    if counts_in_full(renewal, history) and renewal.years <= years {
       is_valid(history + [renewal])
         and reaches(history + [renewal], day) == (renewal.years == years)
     }
@@ -68,7 +69,7 @@ pub spec fn is_held_if_renewed(history: [Event], bought: Date, years: Years, day
 pub spec fn can_be_renewed_to(history: [Event], day: Date) -> Bool {
   opaque
   any renewal: Event {
-    is_last_renewal(renewal, history)
+    counts_in_full(renewal, history)
       and is_valid(history + [renewal])
       and reaches(history + [renewal], day)
   }
