@@ -16,7 +16,7 @@ pub fn history(lines: [Str]) -> History {
       kind: Kind.from_name(kind) else panic("that's a kind of event"),
       years: years.to_int() else panic("that's a number"),
       is_paid: not line.starts_with("unpaid "),
-      line: index + 1,
+      source: :line(index + 1),
     })
   }
 

@@ -65,8 +65,8 @@ fn compare_in_pairs(rows: [Entry]) -> List<Mistake> {
 
     other = spellings[found].row
     mistakes.push(Mistake {
-      line: other.event.line,
-      message: "plot {other.plot}: it could be {first.row.plot} on line {first.row.event.line}, "
+      source: other.event.source,
+      message: "plot {other.plot}: it could be {first.row.plot} on {first.row.event.source.text()}, "
         + "typed with other letters: copy one name over the other, or make them plainly different",
     })
   }

@@ -114,7 +114,10 @@ fn main() -> u8 {
   } catch e {
     match e {
       register.InvalidFile(file) => {
-        for mistake in file.mistakes { _ = complain(1, "line {mistake.line}: {mistake.message}") }
+        for mistake in file.mistakes {
+          _ = complain(1, "{mistake.source.text()}: {mistake.message}")
+        }
+
         return 1
       }
       statement.Refusal(refusal) => return complain(2, refusal.message)

@@ -6,7 +6,7 @@ import time { Date }
 import unicode
 import ./anniversary { Years }
 import ./names
-import ./tenure { Event, Kind }
+import ./tenure { Event, Kind, Source }
 
 pub data Entry { plot: Text, event: Event }
 
@@ -15,7 +15,7 @@ pub data Plan { date: Date, kind: Kind, years: Years }
 
 pub data InvalidPlan { text: Text, message: Text }
 
-pub data Mistake { line: Int, message: Text }
+pub data Mistake { source: Source, message: Text }
 
 // Holds every mistake that was found, so that the clerk can mend them in one go.
 pub data InvalidFile { mistakes: List<Mistake> }
@@ -165,7 +165,9 @@ fn read_entry(cells: [Text], columns: Columns, line: Size) -> Entry {
   check_one_line(cells, line)
 
   plot = unicode.trim(cells[columns.plot])
-  if names.is_missing(plot) { fail Mistake { line, message: "the plot has no name" } }
+  if names.is_missing(plot) {
+    fail Mistake { source: :line(line), message: "the plot has no name" }
+  }
 
   date_cell = unicode.trim(cells[columns.date])
   date = Date.parse(date_cell)
@@ -182,7 +184,7 @@ fn read_entry(cells: [Text], columns: Columns, line: Size) -> Entry {
   paid_cell = if columns.paid is some(at) { unicode.trim(cells[at]) } else { "" }
   is_paid = parse_paid(paid_cell) else fail wrong_cell(line, "paid", "yes, no or blank", paid_cell)
 
-  Entry { plot, event: Event { date, kind, years, is_paid, line } }
+  Entry { plot, event: Event { date, kind, years, is_paid, source: :line(line) } }
 }
 
 // CSV would read two stray quotes, such as ditto marks, as one cell that holds the rows between
@@ -209,20 +211,20 @@ fn invalid_row(error: csv.ParseError, first_line: Int) -> Mistake {
 }
 
 fn open_quote(line: Int) -> Mistake {
-  Mistake { line, message: "a quote isn't closed on this line" }
+  Mistake { source: :line(line), message: "a quote isn't closed on this line" }
 }
 
 fn csv_mistake(kind: csv.ErrorKind, line: Int) -> Mistake {
-  Mistake { line, message: "{kind.message()}" }
+  Mistake { source: :line(line), message: "{kind.message()}" }
 }
 
 fn missing_column(column: Str, line: Int) -> Mistake {
   Mistake {
-    line,
+    source: :line(line),
     message: "there's no \"{column}\" column: begin with the headings plot,date,event,years",
   }
 }
 
 fn wrong_cell(line: Int, column: Str, expected: Str, found: Str) -> Mistake {
-  Mistake { line, message: "{column} must be {expected}, not \"{found}\"" }
+  Mistake { source: :line(line), message: "{column} must be {expected}, not \"{found}\"" }
 }

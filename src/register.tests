@@ -4,14 +4,14 @@ const header = "plot,date,event,years\n"
 
 fn mistakes(text: Str) -> List<Text> {
   _ = read(text) catch e {
-    return e.mistakes.map(mistake => "{mistake.line}: {mistake.message}")
+    return e.mistakes.map(mistake => "{mistake.source.text()}: {mistake.message}")
   }
 
   []
 }
 
 test "a row becomes an event" {
-  event = Event { date: date("2000-02-29"), kind: :lease, years: 25, line: 2 }
+  event = Event { date: date("2000-02-29"), kind: :lease, years: 25, source: :line(2) }
   expect read(header + "A1,2000-02-29,lease,25") == [Entry { plot: "A1", event }]
   expect read(header).is_empty()
 }
@@ -19,13 +19,13 @@ test "a row becomes an event" {
 test "a spreadsheet's export is read as it is" {
   text = "\u{feff}Years,Name, Plot ,EVENT,Date,,\r\n\r\n,,,,,,\r\n"
     + " 20 ,\"Ng, Ann\",\"Row 3, no. 4\u{a0}\",Burial,2010-03-04,,\r\n"
-  event = Event { date: date("2010-03-04"), kind: :burial, years: 20, line: 4 }
+  event = Event { date: date("2010-03-04"), kind: :burial, years: 20, source: :line(4) }
   expect read(text) == [Entry { plot: "Row 3, no. 4", event }]
 }
 
 test "a blank row is skipped wherever it is, however many cells it has" {
   blank = each("", "   ", "\t", "\u{a0}", ",", " , , , ", ",,,,,,,", "\" \"")
-  event = Event { date: date("2000-02-29"), kind: :lease, years: 25, line: 4 }
+  event = Event { date: date("2000-02-29"), kind: :lease, years: 25, source: :line(4) }
   expect read("{blank}\n{header}{blank}\r\nA1,2000-02-29,lease,25\n{blank}")
     == [Entry { plot: "A1", event }]
 }
@@ -39,43 +39,44 @@ test "a row with too few or too many cells is refused, unless they're all blank"
     "A,2000-01-01,burial,5,",
     ",,,,x",
   )
-  expect mistakes(header + row) == ["2: a row has a different number of cells than the header"]
+  expect mistakes(header + row) == ["line 2: a row has a different number of cells than the header"]
 }
 
 test "every bad row is reported" {
   expect mistakes(header + " ,2000-01-01,lease,5\nA,2000-01-01,lease,5\nA,2000-01-01,buried,5\nA")
     == [
-      "2: the plot has no name",
-      "4: event must be lease, renewal or burial, not \"buried\"",
-      "5: a row has a different number of cells than the header",
+      "line 2: the plot has no name",
+      "line 4: event must be lease, renewal or burial, not \"buried\"",
+      "line 5: a row has a different number of cells than the header",
     ]
 }
 
 test "an invisible name is no name" {
-  expect mistakes(header + "\u{200b} \u{feff},2000-01-01,lease,5") == ["2: the plot has no name"]
+  expect mistakes(header + "\u{200b} \u{feff},2000-01-01,lease,5")
+    == ["line 2: the plot has no name"]
 }
 
 test "a date has to exist, and be written one way" {
   day = each("", "2001-02-29", "1900-02-29", "2000-13-01", "01/02/2000", "2000-1-2", "99-01-02")
   expect mistakes(header + "A,{day},lease,5")
-    == ["2: date must be a real day, written as YYYY-MM-DD, not \"{day}\""]
+    == ["line 2: date must be a real day, written as YYYY-MM-DD, not \"{day}\""]
 }
 
 test "a length is never guessed" {
   years = each("", "-1", "2.5", "ten", "10000", "99999999999999999999999")
   expect mistakes(header + "A,2000-01-01,burial,{years}")
-    == ["2: years must be a whole number from 0 to 9999, not \"{years}\""]
+    == ["line 2: years must be a whole number from 0 to 9999, not \"{years}\""]
 }
 
 test "the headings are required" {
   advice = "column: begin with the headings plot,date,event,years"
-  expect mistakes("") == ["1: there's no \"plot\" {advice}"]
-  expect mistakes(" \n,,\n") == ["1: there's no \"plot\" {advice}"]
-  expect mistakes(" \nplot,event,years\n") == ["2: there's no \"date\" {advice}"]
-  expect mistakes("plot,date,years\n") == ["1: there's no \"event\" {advice}"]
-  expect mistakes("A,2000-01-01,lease,5\n") == ["1: there's no \"plot\" {advice}"]
-  expect mistakes("plot,date,event\n") == ["1: there's no \"years\" {advice}"]
-  expect mistakes("plot,date,event,years,Years\n") == ["1: two columns have the same name"]
+  expect mistakes("") == ["line 1: there's no \"plot\" {advice}"]
+  expect mistakes(" \n,,\n") == ["line 1: there's no \"plot\" {advice}"]
+  expect mistakes(" \nplot,event,years\n") == ["line 2: there's no \"date\" {advice}"]
+  expect mistakes("plot,date,years\n") == ["line 1: there's no \"event\" {advice}"]
+  expect mistakes("A,2000-01-01,lease,5\n") == ["line 1: there's no \"plot\" {advice}"]
+  expect mistakes("plot,date,event\n") == ["line 1: there's no \"years\" {advice}"]
+  expect mistakes("plot,date,event,years,Years\n") == ["line 1: two columns have the same name"]
 }
 
 test "a paid cell is yes, no or blank, whatever its capitals and spaces" {
@@ -87,7 +88,7 @@ test "a paid cell is yes, no or blank, whatever its capitals and spaces" {
     ("no", false),
     (`" No "`, false),
   )
-  event = Event { date: date("2000-01-01"), kind: :lease, years: 5, is_paid, line: 2 }
+  event = Event { date: date("2000-01-01"), kind: :lease, years: 5, is_paid, source: :line(2) }
   expect read("plot,date, {each("paid", "PAID")} ,event,years\nA,2000-01-01,{cell},lease,5")
     == [Entry { plot: "A", event }]
 }
@@ -95,11 +96,11 @@ test "a paid cell is yes, no or blank, whatever its capitals and spaces" {
 test "whether a fee was paid is never guessed" {
   cell = each("y", "n", "true", "0", "120.00", "not yet", "yes no", "-", "n\u{43e}")
   expect mistakes("plot,date,event,years,paid\nA,2000-01-01,lease,5,{cell}")
-    == ["2: paid must be yes, no or blank, not \"{cell}\""]
+    == ["line 2: paid must be yes, no or blank, not \"{cell}\""]
 }
 
 test "columns that aren't read may share a heading" {
-  event = Event { date: date("2000-01-01"), kind: :lease, years: 5, line: 2 }
+  event = Event { date: date("2000-01-01"), kind: :lease, years: 5, source: :line(2) }
   expect read("plot,date,event,years,Name,name\nA,2000-01-01,lease,5,Ann Ng,Maria Rossi")
     == [Entry { plot: "A", event }]
 }
@@ -110,9 +111,16 @@ const headings = ["plot", "date", "event", "years", "paid"]
 fn expect_heading(column: Int, spelling: Str) {
   var cells = headings.map(heading => "{heading}")
   cells[column] = "{spelling}"
-  event = Event { date: date("2000-01-01"), kind: :lease, years: 5, is_paid: false, line: 2 }
+  event = Event {
+    date: date("2000-01-01"),
+    kind: :lease,
+    years: 5,
+    is_paid: false,
+    source: :line(2),
+  }
+
   expect read("{cells.join(",")}\nA,2000-01-01,lease,5,no") == [Entry { plot: "A", event }]
-  expect mistakes("{headings.join(",")},{spelling}\n") == ["1: two columns have the same name"]
+  expect mistakes("{headings.join(",")},{spelling}\n") == ["line 1: two columns have the same name"]
 }
 
 test "no invisible character hides a heading" {
@@ -156,16 +164,23 @@ test "a heading matches under any spelling that a plot's name would" (
 
 test "a heading that visibly differs is another column's" {
   heading = each("Paid?", "Fee paid", "unpaid", "pa id")
-  event = Event { date: date("2000-01-01"), kind: :lease, years: 5, is_paid: true, line: 2 }
+  event = Event {
+    date: date("2000-01-01"),
+    kind: :lease,
+    years: 5,
+    is_paid: true,
+    source: :line(2),
+  }
+
   expect read("plot,date,event,years,{heading}\nA,2000-01-01,lease,5,no")
     == [Entry { plot: "A", event }]
 }
 
 test "stray quotes can't hide a burial" {
   expect mistakes("plot,date,event,years,name\nA,2000-01-01,lease,5,\"\nA,2001-01-01,burial,30,\"")
-    == ["2: a quote isn't closed on this line"]
+    == ["line 2: a quote isn't closed on this line"]
   expect mistakes("plot,date,event,years,\"\nA,2001-01-01,burial,30,\"\nA,2000-01-01,lease,5,")
-    == ["1: a quote isn't closed on this line"]
+    == ["line 1: a quote isn't closed on this line"]
 }
 
 // The proof says what an accepted file means. This also checks which files are accepted, and lines.
@@ -213,13 +228,20 @@ test "each line is a blank, one event or one mistake" (
 ) {
   fee_heading = if has_paid { "paid" } else { "fee" }  // Under any other heading, it isn't read.
   var file: List<Text> = [rotated(["plot", "date", "event", "years", fee_heading, "note"], shift)]
-  var entries = List<Entry>(), bad_lines = List<Int>()
+  var entries = List<Entry>(), bad_lines = List<Source>()
   for line in lines {
     match line {
       :good(row) | :repeated(row) => for _ in 0..if line is :repeated(_) { 2 } else { 1 } {
         file.push(rotated(row.cells(), shift))
         is_paid = row.fee.is_paid or not has_paid
-        event = Event { date: row.day, kind: row.kind, years: row.years, is_paid, line: file.size }
+        event = Event {
+          date: row.day,
+          kind: row.kind,
+          years: row.years,
+          is_paid,
+          source: :line(file.size),
+        }
+
         entries.push(Entry { plot: row.name.plot, event })
       }
       :spoiled(_, :paid) if not has_paid => {}
@@ -227,7 +249,7 @@ test "each line is a blank, one event or one mistake" (
         var cells = row.cells()
         cells[Int(column)] = if column is :paid { "maybe" } else { "" }
         file.push(rotated(cells, shift))
-        bad_lines.push(file.size)
+        bad_lines.push(:line(file.size))
       }
       :blank(blank) => file.push(blank.text)
     }
@@ -236,7 +258,7 @@ test "each line is a blank, one event or one mistake" (
   if is_ended { file.push("") }
   text = file.join(if is_crlf { "\r\n" } else { "\n" })
   found = read(text) catch e {
-    expect not bad_lines.is_empty() and e.mistakes.map(mistake => mistake.line) == bad_lines
+    expect not bad_lines.is_empty() and e.mistakes.map(mistake => mistake.source) == bad_lines
     return
   }
 
@@ -275,7 +297,7 @@ test "an open quote among good rows is the only mistake" (
   file.push(open.line())
   line = file.size
   file += below.map(row => row.cells().join(","))
-  expect mistakes(file.join(if is_crlf { "\r\n" } else { "\n" })) == ["{line}: {left_open}"]
+  expect mistakes(file.join(if is_crlf { "\r\n" } else { "\n" })) == ["line {line}: {left_open}"]
 }
 
 // Everything that CSV gives a meaning to, and something that it doesn't.
@@ -293,14 +315,14 @@ test "an open quote is reported on its line, whatever comes below" (
   below: List<Scrap>,
 ) {
   rest = "{open.line()}\n{below.map(scrap => scrap.text).join("")}"
-  expect mistakes("\n{rest}") == ["2: {left_open}"]  // It's in place of the headings.
+  expect mistakes("\n{rest}") == ["line 2: {left_open}"]  // It's in place of the headings.
   expect mistakes("{every_heading}\n,,,,,no name\n{rest}")
-    .starts_with(["2: the plot has no name", "3: {left_open}"])
+    .starts_with(["line 2: the plot has no name", "line 3: {left_open}"])
 }
 
 test "an open quote is reported even if another closes it in a short row, or a blank one" {
   rows = each("A,\"\nB,\"", "\"\n\"", ",,,\" \n\"")
-  expect mistakes(header + rows) == ["2: {left_open}"]
+  expect mistakes(header + rows) == ["line 2: {left_open}"]
 }
 
 test "a row with only one cell filled isn't blank" {
@@ -316,7 +338,7 @@ test "a row that isn't valid CSV stops the reading" {
     "A\rB",
   )
   expect read(header + "A,2000-01-01,lease,5\n{row}\nB,2000-01-01,lease,5") fails InvalidFile {
-    mistakes: [Mistake { line: 3, .. }],
+    mistakes: [Mistake { source: :line(3), .. }],
   }
 }
 

@@ -68,7 +68,7 @@ pub fn standings(entries: [Entry], day: Date) -> List<Standing> {
     }
 
     standing = standing_of(rows, day) catch e {
-      mistakes.push(Mistake { line: e.line, message: "plot {plot}: {e.flaw.message}" })
+      mistakes.push(Mistake { source: e.event.source, message: "plot {plot}: {e.flaw.message}" })
       continue
     }
 
@@ -176,11 +176,10 @@ spec fn respects_rest(standing: Standing, entries: [Entry], day: Date) -> Bool {
 pub fn format(plots: [Standing], day: Date) -> Text {
   var rows: List<List<Text>> = [["Plot", "Expires", "Set by", "Lapsed by {day}"]]
   for standing in plots {
-    event = standing.expiry.set_by
     rows.push([
       standing.plot,
       "{standing.expiry.date()}",
-      "{event.kind.name} on {event.date} (line {event.line})",
+      standing.expiry.set_by.describe(),
       if standing.has_lapsed { "yes" } else { "no" },
     ])
   }

@@ -12,7 +12,6 @@ pub data Statement {
   standing: Standing,
   steps: List<Step>,
   rest_ends: Date?,  // This is none if there are no burials.
-  last_line: Int,    // The plans are numbered as rows after this one, which is the file's last.
   quote: Quote?,
 }
 
@@ -28,7 +27,7 @@ pub data Refusal { message: Text }
 
 // The file's own mistakes are for the caller to find first, with `report.standings`.
 pub fn of(entries: [Entry], name: Str, plans: [Plan], until: Date?, day: Date) -> Statement {
-  spec with_plans = entries + as_rows(plans, name, last_line_of(entries))
+  spec with_plans = entries + as_rows(plans, name)
   spec whole_history = report.history_of(name, with_plans)
 
   // It's refused for just these reasons.
@@ -82,8 +81,7 @@ pub fn of(entries: [Entry], name: Str, plans: [Plan], until: Date?, day: Date) -
   in_file = entries.filter(entry => names.key(entry.plot) == key)
   if in_file.is_empty() { fail Refusal { message: "no plot is named \"{name}\"" } }
 
-  last_line = last_line_of(entries)
-  rows = in_file + as_rows(plans, name, last_line)
+  rows = in_file + as_rows(plans, name)
   history = rows.map(row => row.event)
   prove rows == report.rows_of(name, with_plans)
   prove history == whole_history
@@ -93,7 +91,7 @@ pub fn of(entries: [Entry], name: Str, plans: [Plan], until: Date?, day: Date) -
     tenure.timeline(history),
     tenure.rest_ends(history),
   ) catch e {
-    fail refused_plan(e, history, last_line)
+    fail refused_plan(e)
   }
 
   proof report.same_plot_same_rows(standing.plot, name, with_plans)
@@ -112,7 +110,7 @@ pub fn of(entries: [Entry], name: Str, plans: [Plan], until: Date?, day: Date) -
     tenure.quoted_years_hold(history, day, not_before, years, date)
   }
 
-  Statement { standing, steps, rest_ends, last_line, quote }
+  Statement { standing, steps, rest_ends, quote }
 }
 
 fn quote_for(history: [Event], expiry: Expiry, until: Date, day: Date) -> Quote {
@@ -122,70 +120,81 @@ fn quote_for(history: [Event], expiry: Expiry, until: Date, day: Date) -> Quote 
   Quote { until, years, not_before }
 }
 
-fn last_line_of(entries: [Entry]) -> Int {
-  claim every entry in entries { entry.event.line <= result }
-
-  entries.map(entry => entry.event.line).max() else 0
-}
-
-fn as_rows(plans: [Plan], plot: Str, last_line: Int) -> List<Entry> {
+fn as_rows(plans: [Plan], plot: Str) -> List<Entry> {
   claim result.size == plans.size
   claim every at, row in result {
     row.plot == plot
       and row.event.is_paid
-      and row.event.line == last_line + at + 1
+      and row.event.source == :plan(at)
       and (row.event.date, row.event.kind, row.event.years)
         == (plans[at].date, plans[at].kind, plans[at].years)
   }
 
   List.filled_by(plans.size, at => {
     Plan { date, kind, years } = plans[at]
-    line = last_line.checked_add(at + 1) else panic("no file has that many lines")
-    Entry { plot, event: Event { date, kind, years, line } }
+    Entry { plot, event: Event { date, kind, years, source: :plan(at) } }
   })
 }
 
 // The event at fault may be in the file, since a plan can push a later renewal past the calendar.
-fn refused_plan(invalid: InvalidHistory, history: [Event], last_line: Int) -> Refusal {
-  event = history.first_where(event => event.line == invalid.line)
-    else panic("the flaw is in one of these events")
-  Refusal {
-    message: "--plan would get the file refused: {describe(event, last_line)}: "
-      + invalid.flaw.message,
-  }
+fn refused_plan(invalid: InvalidHistory) -> Refusal {
+  InvalidHistory { event, flaw } = invalid
+  Refusal { message: "--plan would get the file refused: {event.describe()}: {flaw.message}" }
 }
 
-// The report on a file that has the plans in it says the same of this plot.
+// If the plans were written into the file as its last rows, the report would say the same of this
+// plot. Where "Set by" is a plan, it would name that plan's line.
 pub proof fn agrees_with_report(
   entries: [Entry],
   name: Str,
   plans: [Plan],
   until: Date?,
   day: Date,
-  with_plans: [Entry],
+  last_line: Size,
+  written: [Entry],
   stated: Standing,
   listed: Standing,
 ) {
-  require with_plans == entries + as_rows(plans, name, last_line_of(entries))
+  spec with_plans = entries + as_rows(plans, name)
+
+  require every entry in entries { tenure.is_within(entry.event, last_line) }
+  require written == with_plans.map(row => row_as_written(row, last_line))
   require of(entries, name, plans, until, day) returns statement and statement.standing == stated
-  require report.standings(with_plans, day) returns plots and plots.has(listed)
+  require report.standings(written, day) returns plots and plots.has(listed)
   require names.is_same_plot(listed.plot, name)
 
-  claim report.says_the_same(stated, listed)
+  claim report.says_the_same(standing_as_written(stated, last_line), listed)
 
-  report.only_one_is_right(stated, listed, with_plans, day)
+  right_when_written(stated, with_plans, day, last_line)
+  report.only_one_is_right(standing_as_written(stated, last_line), listed, written, day)
 }
 
-fn describe(event: Event, last_line: Int) -> Text {
-  "{event.kind.name} on {event.date} ({source(event, last_line)})"
+proof fn right_when_written(standing: Standing, entries: [Entry], day: Date, last_line: Size) {
+  require report.is_right(standing, entries, day)
+  require every entry in entries { tenure.is_within(entry.event, last_line) }
+
+  spec written = entries.map(row => row_as_written(row, last_line))
+  claim report.is_right(standing_as_written(standing, last_line), written, day)
+
+  spec history = report.history_of(standing.plot, entries)
+  prove report.rows_of(standing.plot, written)
+    == report.rows_of(standing.plot, entries).map(row => row_as_written(row, last_line))
+  prove report.history_of(standing.plot, written)
+    == history.map(event => tenure.as_written(event, last_line))
+  tenure.plans_count_as_rows(history, last_line, standing.expiry)
 }
 
-fn source(event: Event, last_line: Int) -> Text {
-  if event.line > last_line { "planned" } else { "line {event.line}" }
+spec fn row_as_written(row: Entry, last_line: Size) -> Entry {
+  Entry { ..row, event: tenure.as_written(row.event, last_line) }
+}
+
+spec fn standing_as_written(standing: Standing, last_line: Size) -> Standing {
+  set_by = tenure.as_written(standing.expiry.set_by, last_line)
+  Standing { ..standing, expiry: Expiry { ..standing.expiry, set_by } }
 }
 
 pub fn format(statement: Statement, day: Date) -> Text {
-  Statement { standing, steps, rest_ends, last_line, quote } = statement
+  Statement { standing, steps, rest_ends, quote } = statement
 
   var rows: List<List<Text>> = [["Date", "Event", "Years", "From", "Expires", "Note"]]
   for at, step in steps {
@@ -194,7 +203,7 @@ pub fn format(statement: Statement, day: Date) -> Text {
       "{event.date}",
       event.kind.name,
       "{event.years}",
-      source(event, last_line),
+      event.source.text(),
       "{step.expiry.date()}",
       note.of(step, steps.get(at - 1)?.expiry).text(),
     ])
@@ -204,7 +213,7 @@ pub fn format(statement: Statement, day: Date) -> Text {
   var text = unicode.format_table([["Plot {standing.plot}"]], [])
   text.add(unicode.format_table(rows, []))
   text.add("Expires: {standing.expiry.date()}\n")
-  text.add("Set by: {describe(standing.expiry.set_by, last_line)}\n")
+  text.add("Set by: {standing.expiry.set_by.describe()}\n")
   text.add(if rest_ends is some(end) { "Rest ends: {end}\n" } else { "Rest ends: none\n" })
   text.add("Lapsed by {day}: {if standing.has_lapsed { "yes" } else { "no" }}\n")
   if quote is some(Quote { until, years, not_before }) {

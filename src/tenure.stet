@@ -8,8 +8,11 @@ import ./anniversary { Anniversary, Years }
 // that was bought on the day of the funeral.
 pub type Kind = lease | burial | renewal
 
-// A burial's `years` is its rest period. `line` is where the event is in the clerk's file.
-pub data Event { date: Date, kind: Kind, years: Years, is_paid: Bool = true, line: Int }
+// Where an event comes from: a line of the clerk's file, or a place in the list of plans.
+pub type Source = line(Int) | plan(Size)
+
+// A burial's `years` is its rest period.
+pub data Event { date: Date, kind: Kind, years: Years, is_paid: Bool = true, source: Source }
 
 // `set_by` is the last event that moved the expiry date.
 pub data Expiry { end: Anniversary, set_by: Event }
@@ -23,9 +26,19 @@ pub table Flaw      | message: Str {
   past_calendar     | "this event would run past the year 9999"
 }
 
-pub data InvalidHistory { line: Int, flaw: Flaw }
+pub data InvalidHistory { event: Event, flaw: Flaw }
 
 pub type History = List<Event> where not it.is_empty()
+
+pub fn Source.text(self) -> Text {
+  match self {
+    :line(number) => "line {number}"
+    :plan(_) => "planned"
+  }
+}
+
+// How "Set by" and a message name the event.
+pub fn Event.describe(self) -> Text { "{@kind.name} on {@date} ({@source.text()})" }
 
 // The last day on which the plot is held.
 pub fn Expiry.date(self) -> Date {
@@ -108,7 +121,10 @@ pub fn last_to_come(history: [Event], day: Date) -> Date? {
 }
 
 fn in_order(history: History) -> History {
-  history.sorted_by(event => (event.date, Int(event.kind), event.line))
+  history.sorted_by(event => match event.source {
+    :line(number) => (event.date, Int(event.kind), false, number)
+    :plan(at) => (event.date, Int(event.kind), true, Int(at))
+  })
 }
 
 fn replay(events: History) -> Expiry {
@@ -175,11 +191,11 @@ fn check_lease(history: History) {
   claim succeeds == is_leased(history)
 
   first_lease = history.filter(event => event.kind is :lease).min_by(lease => lease.date)
-    else fail InvalidHistory { line: history[0].line, flaw: :no_lease }
+    else fail InvalidHistory { event: history[0], flaw: :no_lease }
 
   for event in history {
     if event.kind is :renewal and event.date < first_lease.date {
-      fail InvalidHistory { line: event.line, flaw: :renewal_too_early }
+      fail InvalidHistory { event, flaw: :renewal_too_early }
     }
   }
 }
@@ -208,5 +224,5 @@ fn Expiry.after(self, event: Event) -> Expiry {
 fn Event.counted_from(self, start: Anniversary) -> Anniversary {
   // An unpaid fee buys no time, but a rest period isn't bought: the grave can't be disturbed.
   years: Years = if @is_paid or @kind is :burial { @years } else { 0 }
-  start.plus(years) else fail InvalidHistory { line: @line, flaw: :past_calendar }
+  start.plus(years) else fail InvalidHistory { event: self, flaw: :past_calendar }
 }

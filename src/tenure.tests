@@ -2,7 +2,7 @@ import ./helpers { date, history }
 
 fn outcome(lines: [Str]) -> Text {
   found = expiry(history(lines))
-  "{found.date()} by line {found.set_by.line}"
+  "{found.date()} by {found.set_by.source.text()}"
 }
 
 test "a lease is held through its last anniversary" {
@@ -92,15 +92,23 @@ test "of events on one day, the last that moved the date is named" {
 }
 
 test "a history that makes no sense is refused" {
-  expect outcome(["burial 2000-06-01 25"]) fails InvalidHistory { line: 1, flaw: :no_lease }
+  expect outcome(["burial 2000-06-01 25"]) fails InvalidHistory {
+    event: Event { source: :line(1), .. },
+    flaw: :no_lease,
+  }
+
   expect outcome(["lease 2000-06-01 25", "renewal 2000-05-31 5"]) fails InvalidHistory {
-    line: 2,
+    event: Event { source: :line(2), .. },
     flaw: :renewal_too_early,
   }
 
-  expect outcome(["lease 2000-06-01 8000"]) fails InvalidHistory { line: 1, flaw: :past_calendar }
+  expect outcome(["lease 2000-06-01 8000"]) fails InvalidHistory {
+    event: Event { source: :line(1), .. },
+    flaw: :past_calendar,
+  }
+
   expect outcome(["lease 2000-06-01 7999", "renewal 2001-01-01 1"]) fails InvalidHistory {
-    line: 2,
+    event: Event { source: :line(2), .. },
     flaw: :past_calendar,
   }
 }
@@ -113,13 +121,15 @@ test "a timeline has every event in the order that it takes effect, with the exp
     "burial 2000-05-28 10",
     "burial 2010-03-04 1",
   ]))
-  expect steps.map(step => "{step.event.line}: {step.expiry.date()}")
-    == ["4: 2010-05-28", "3: 2025-06-01", "2: 2030-03-04", "5: 2030-03-04", "1: 2035-03-04"]
+  expect steps.map(step => "{step.event.source.text()}: {step.expiry.date()}") == [
+    "line 4: 2010-05-28", "line 3: 2025-06-01", "line 2: 2030-03-04", "line 5: 2030-03-04",
+    "line 1: 2035-03-04",
+  ]
 }
 
 test "a history that's refused has no timeline" {
   expect timeline(history(["lease 2000-06-01 25", "renewal 2000-05-31 5"])) fails InvalidHistory {
-    line: 2,
+    event: Event { source: :line(2), .. },
     flaw: :renewal_too_early,
   }
 }
@@ -157,12 +167,12 @@ test "an unpaid burial still holds the plot for its rest period, and renewals ad
 test "an unpaid event can still get a history refused" {
   lease = "lease 2000-06-01 25"
   expect outcome([lease, "unpaid renewal 2000-05-31 5"]) fails InvalidHistory {
-    line: 2,
+    event: Event { source: :line(2), .. },
     flaw: :renewal_too_early,
   }
 
   expect outcome([lease, "unpaid burial 2010-03-04 8000"]) fails InvalidHistory {
-    line: 2,
+    event: Event { source: :line(2), .. },
     flaw: :past_calendar,
   }
 }

@@ -67,10 +67,18 @@ spec fn is_leased(history: [Event]) -> Bool {
   }
 }
 
-// Events take effect by date. On one day, it's leases, burials and then renewals, each by line.
+// Events take effect by date. On one day, it's leases, burials and then renewals, each with the
+// file's rows before the plans, and those in the order given.
 spec fn comes_before(a: Event, b: Event) -> Bool {
-  (a.date, a.kind is :renewal, a.kind is :burial, a.line)
-    < (b.date, b.kind is :renewal, b.kind is :burial, b.line)
+  (a.date, a.kind is :renewal, a.kind is :burial, a.source is :plan(_), position(a.source))
+    < (b.date, b.kind is :renewal, b.kind is :burial, b.source is :plan(_), position(b.source))
+}
+
+spec fn position(source: Source) -> Int {
+  match source {
+    :line(number) => number
+    :plan(at) => at
+  }
 }
 
 spec fn is_in_order(events: [Event]) -> Bool {
@@ -96,5 +104,5 @@ spec fn reaches(history: [Event], day: Date) -> Bool {
 
 // That's all that "Set by" shows of an event.
 pub spec fn is_same_row(a: Event, b: Event) -> Bool {
-  a.date == b.date and a.kind == b.kind and a.line == b.line
+  a.date == b.date and a.kind == b.kind and a.source == b.source
 }

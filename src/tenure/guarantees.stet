@@ -139,7 +139,7 @@ pub proof fn quoted_years_are_fewest(history: [Event], found: Expiry, day: Date)
       date: Date { year: 9999, month: 12, day: 31 },
       kind: :renewal,
       years,
-      line: 0,
+      source: :plan(0),
     }
 
     prove counts_in_full(renewal, history)

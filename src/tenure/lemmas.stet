@@ -158,3 +158,42 @@ proof fn full_renewal_adds_its_years(history: [Event], found: Expiry, renewal: E
       or promise(renewed, event) == promise(history, event) + renewal.years * 10_000
   }
 }
+
+// Writing the plans into the file.
+
+pub proof fn plans_count_as_rows(history: [Event], last_line: Size, found: Expiry) {
+  require every event in history { is_within(event, last_line) }
+  require is_expiry_of(history, found), is_set_by(history, found)
+
+  spec written = history.map(event => as_written(event, last_line))
+  spec same = Expiry { ..found, set_by: as_written(found.set_by, last_line) }
+  claim is_expiry_of(written, same) and is_set_by(written, same)
+
+  promises_ignore_source(history, last_line)
+
+  // The plans keep their place in the order. This step saves the next ones a long search.
+  prove every event in history {
+    comes_before(as_written(event, last_line), same.set_by) == comes_before(event, found.set_by)
+      and comes_before(same.set_by, as_written(event, last_line))
+        == comes_before(found.set_by, event)
+  }
+
+  spec earlier = history.filter(event => comes_before(event, found.set_by))
+  prove written.filter(event => comes_before(event, same.set_by))
+    == earlier.map(event => as_written(event, last_line))
+  promises_ignore_source(earlier, last_line)
+
+  spec so_far = history.filter(event => not comes_before(found.set_by, event))
+  prove written.filter(event => not comes_before(same.set_by, event))
+    == so_far.map(event => as_written(event, last_line))
+  promises_ignore_source(so_far, last_line)
+}
+
+proof fn promises_ignore_source(history: [Event], last_line: Size) {
+  spec written = history.map(event => as_written(event, last_line))
+  claim every day: Date {
+    years_renewed_since(written, day) == years_renewed_since(history, day)
+  }
+
+  claim every day: Date { reaches(written, day) == reaches(history, day) }
+}

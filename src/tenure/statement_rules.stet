@@ -60,8 +60,8 @@ pub spec fn is_fewest_to_hold(history: [Event], day: Date, years: Years) -> Bool
 // A paid renewal for `years` that's dated `bought` is accepted, and holds the plot on `day`.
 pub spec fn is_held_if_renewed(history: [Event], bought: Date, years: Years, day: Date) -> Bool {
   opaque
-  every line: Int {
-    renewed = history + [Event { date: bought, kind: :renewal, years, line }]
+  every source: Source {
+    renewed = history + [Event { date: bought, kind: :renewal, years, source }]
     is_valid(renewed) and reaches(renewed, day)
   }
 }
@@ -73,4 +73,17 @@ pub spec fn can_be_renewed_to(history: [Event], day: Date) -> Bool {
       and is_valid(history + [renewal])
       and reaches(history + [renewal], day)
   }
+}
+
+// The event as it would be if the plans were written into the file, below `last_line`.
+pub spec fn as_written(event: Event, last_line: Size) -> Event {
+  if event.source is :plan(at) {
+    Event { ..event, source: :line(last_line + at + 1) }
+  } else {
+    event
+  }
+}
+
+pub spec fn is_within(event: Event, last_line: Size) -> Bool {
+  event.source is not :line(number) or number <= last_line
 }
