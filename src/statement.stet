@@ -1,4 +1,6 @@
 // One plot's statement, which shows a family how each event has moved its expiry date.
+part statement/printing, statement/proofs
+
 import time { Date }
 import unicode
 import ./anniversary { Years }
@@ -77,15 +79,8 @@ pub fn of(entries: [Entry], name: Str, plans: [Plan], until: Date?, day: Date) -
     }
   }
 
-  key = names.key(name)
-  in_file = entries.filter(entry => names.key(entry.plot) == key)
-  if in_file.is_empty() { fail Refusal { message: "no plot is named \"{name}\"" } }
-
-  rows = in_file + as_rows(plans, name)
+  rows = rows_with_plans(entries, name, plans)
   history = rows.map(row => row.event)
-  prove rows == report.rows_of(name, with_plans)
-  prove history == whole_history
-
   (standing, steps, rest_ends) = (
     report.standing_of(rows, day),
     tenure.timeline(history),
@@ -94,30 +89,28 @@ pub fn of(entries: [Entry], name: Str, plans: [Plan], until: Date?, day: Date) -
     fail refused_plan(e)
   }
 
-  proof report.same_plot_same_rows(standing.plot, name, with_plans)
-  prove report.is_right(standing, with_plans, day)
-  prove if rest_ends is some(end) {
-    any event in history { tenure.is_resting(event, end) }
-  }
-
-  proof tenure.only_one_expiry(history, standing.expiry, steps[steps.size - 1].expiry)
-  proof if until is some(date) {
-    tenure.quoted_years_are_fewest(history, standing.expiry, date)
-  }
-
   quote = until.map(date => quote_for(history, standing.expiry, date, day))
-  proof if quote is some(Quote { until: date, years, not_before }) and years > 0 {
-    tenure.quoted_years_hold(history, day, not_before, years, date)
-  }
+
+  // The parts were worked out separately, and these steps show that they agree.
+  proof report.same_plot_same_rows(standing.plot, name, with_plans)
+  proof tenure.only_one_expiry(history, standing.expiry, steps[steps.size - 1].expiry)
+  proof rest_ends_by_expiry(history, standing.expiry, rest_ends)
 
   Statement { standing, steps, rest_ends, quote }
 }
 
-fn quote_for(history: [Event], expiry: Expiry, until: Date, day: Date) -> Quote {
-  years = expiry.end.years_to_reach(until)
-    else fail Refusal { message: "--until {until}: a renewal would have to run past the year 9999" }
-  not_before = if years > 0 { tenure.last_to_come(history, day) } else { none }
-  Quote { until, years, not_before }
+// The plot's rows in the file, and then its plans.
+fn rows_with_plans(entries: [Entry], name: Str, plans: [Plan]) -> List<Entry> {
+  claim succeeds == entries.any(entry => names.is_same_plot(entry.plot, name))
+  claim if succeeds {
+    not result.is_empty() and result == report.rows_of(name, entries + as_rows(plans, name))
+  }
+
+  key = names.key(name)
+  in_file = entries.filter(entry => names.key(entry.plot) == key)
+  if in_file.is_empty() { fail Refusal { message: "no plot is named \"{name}\"" } }
+
+  in_file + as_rows(plans, name)
 }
 
 fn as_rows(plans: [Plan], plot: Str) -> List<Entry> {
@@ -142,84 +135,16 @@ fn refused_plan(invalid: InvalidHistory) -> Refusal {
   Refusal { message: "--plan would get the file refused: {event.describe()}: {flaw.message}" }
 }
 
-// If the plans were written into the file as its last rows, the report would say the same of this
-// plot. Where "Set by" is a plan, it would name that plan's line.
-pub proof fn agrees_with_report(
-  entries: [Entry],
-  name: Str,
-  plans: [Plan],
-  until: Date?,
-  day: Date,
-  last_line: Size,
-  written: [Entry],
-  stated: Standing,
-  listed: Standing,
-) {
-  spec with_plans = entries + as_rows(plans, name)
+fn quote_for(history: [Event], expiry: Expiry, until: Date, day: Date) -> Quote {
+  proved require tenure.is_valid(history) and tenure.is_expiry_of(history, expiry)
 
-  require every entry in entries { tenure.is_within(entry.event, last_line) }
-  require written == with_plans.map(row => row_as_written(row, last_line))
-  require of(entries, name, plans, until, day) returns statement and statement.standing == stated
-  require report.standings(written, day) returns plots and plots.has(listed)
-  require names.is_same_plot(listed.plot, name)
-
-  claim report.says_the_same(standing_as_written(stated, last_line), listed)
-
-  right_when_written(stated, with_plans, day, last_line)
-  report.only_one_is_right(standing_as_written(stated, last_line), listed, written, day)
-}
-
-proof fn right_when_written(standing: Standing, entries: [Entry], day: Date, last_line: Size) {
-  require report.is_right(standing, entries, day)
-  require every entry in entries { tenure.is_within(entry.event, last_line) }
-
-  spec written = entries.map(row => row_as_written(row, last_line))
-  claim report.is_right(standing_as_written(standing, last_line), written, day)
-
-  spec history = report.history_of(standing.plot, entries)
-  prove report.rows_of(standing.plot, written)
-    == report.rows_of(standing.plot, entries).map(row => row_as_written(row, last_line))
-  prove report.history_of(standing.plot, written)
-    == history.map(event => tenure.as_written(event, last_line))
-  tenure.plans_count_as_rows(history, last_line, standing.expiry)
-}
-
-spec fn row_as_written(row: Entry, last_line: Size) -> Entry {
-  Entry { ..row, event: tenure.as_written(row.event, last_line) }
-}
-
-spec fn standing_as_written(standing: Standing, last_line: Size) -> Standing {
-  set_by = tenure.as_written(standing.expiry.set_by, last_line)
-  Standing { ..standing, expiry: Expiry { ..standing.expiry, set_by } }
-}
-
-pub fn format(statement: Statement, day: Date) -> Text {
-  Statement { standing, steps, rest_ends, quote } = statement
-
-  var rows: List<List<Text>> = [["Date", "Event", "Years", "From", "Expires", "Note"]]
-  for at, step in steps {
-    event = step.event
-    rows.push([
-      "{event.date}",
-      event.kind.name,
-      "{event.years}",
-      event.source.text(),
-      "{step.expiry.date()}",
-      note.of(step, steps.get(at - 1)?.expiry).text(),
-    ])
+  proof tenure.quoted_years_are_fewest(history, expiry, until)
+  years = expiry.end.years_to_reach(until)
+    else fail Refusal { message: "--until {until}: a renewal would have to run past the year 9999" }
+  not_before = if years > 0 { tenure.last_to_come(history, day) } else { none }
+  proof if years > 0 {
+    tenure.quoted_years_hold(history, day, not_before, years, until)
   }
 
-  // The name goes through a table, as in the report, to replace what isn't safe to print.
-  var text = unicode.format_table([["Plot {standing.plot}"]], [])
-  text.add(unicode.format_table(rows, []))
-  text.add("Expires: {standing.expiry.date()}\n")
-  text.add("Set by: {standing.expiry.set_by.describe()}\n")
-  text.add(if rest_ends is some(end) { "Rest ends: {end}\n" } else { "Rest ends: none\n" })
-  text.add("Lapsed by {day}: {if standing.has_lapsed { "yes" } else { "no" }}\n")
-  if quote is some(Quote { until, years, not_before }) {
-    text.add("Years to renew to reach {until}: {years}\n")
-    if not_before is some(date) { text.add("Renew on or after: {date}\n") }
-  }
-
-  text
+  Quote { until, years, not_before }
 }
