@@ -325,6 +325,15 @@ test "an open quote is reported even if another closes it in a short row, or a b
   expect mistakes(header + rows) == ["line 2: {left_open}"]
 }
 
+test "the reading goes on below an open quote only if its row has all its cells" {
+  below = "\n,2000-01-01,lease,5"
+  expect mistakes(header + "A,2000-01-01,lease,\"\n\"" + below)
+    == ["line 2: {left_open}", "line 4: the plot has no name"]
+
+  row = each("A,\"\n\"", "A,2000-01-01,lease,\"\n\"x", "A,2000-01-01,lease,5,\"\n\"")
+  expect mistakes(header + row + below) == ["line 2: {left_open}"]
+}
+
 test "a row with only one cell filled isn't blank" {
   row = each("A,,,,", ",2000-01-01,,,", ",,burial,,", ",,,20,", ",,,,Maria Rossi")
   expect mistakes("plot,date,event,years,note\n{row}").size == 1
@@ -360,6 +369,13 @@ test "a plan is exactly three cells, on one line" {
   )
   expect read_plan(text) fails InvalidPlan {
     message: "it must be DATE,EVENT,YEARS, such as 2027-01-12,burial,20",
+    ..,
+  }
+}
+
+test "a byte-order mark isn't dropped from a plan, as it is from a file" {
+  expect read_plan("\u{feff}2027-01-12,burial,20") fails InvalidPlan {
+    message: "date must be a real day, written as YYYY-MM-DD, not \"\u{feff}2027-01-12\"",
     ..,
   }
 }
