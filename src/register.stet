@@ -1,5 +1,5 @@
 // Reads the clerk's file, which is CSV with a row for each event.
-part layout
+part register/reading_rules
 
 import csv
 import time { Date }

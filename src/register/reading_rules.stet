@@ -1,4 +1,5 @@
-// What a file says, for proofs. The csv package proves that `table_of` splits it as RFC 4180 does.
+// The rules for reading a file, which the claims hold the code to. The csv package proves that
+// `table_of` splits a file as RFC 4180 does.
 part of register
 
 spec fn is_reading_of(entries: [Entry], rows: [List<List<u8>>]) -> Bool {
@@ -66,13 +67,19 @@ spec fn is_one_line(row: [List<u8>]) -> Bool {
   every cell in row { not cell.has('\n') and not cell.has('\r') }
 }
 
+// A list in a proof can be any size, but code such as `utf8` only takes one of up to 2^48 items. No
+// real cell is larger, or isn't UTF-8, so this is never none for a file that was read.
+spec fn as_text(cell: [u8]) -> Str? {
+  if cell.size <= 1 << 48 { cell.utf8() } else { none }
+}
+
 spec fn trimmed(cell: [u8]) -> [u8] {
-  if cell.size <= 1 << 48 and cell.utf8() is some(text) { unicode.trim(text) } else { cell }
+  if as_text(cell) is some(text) { unicode.trim(text) } else { cell }
 }
 
 // Headings match as plot names do.
 spec fn heading(cell: [u8]) -> [u8] {
-  if cell.size <= 1 << 48 and cell.utf8() is some(text) { names.key(text) } else { cell }
+  if as_text(cell) is some(text) { names.key(text) } else { cell }
 }
 
 spec fn as_bytes(cells: [Text]) -> List<List<u8>> { cells.map(cell => cell.bytes) }
