@@ -35,3 +35,10 @@ pub fn chars_with(property: Str) -> List<Char> {
 
   found
 }
+
+// Returns the lines with a bar between the columns.
+pub fn with_bars(printed: Str) -> List<Text> {
+  printed.lines().map(line => {
+    line.split_text("  ").map(cell => cell.trim()).filter(cell => cell != "").join("|")
+  })
+}

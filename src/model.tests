@@ -1,49 +1,7 @@
-// A slow model of the report, which works on dates as text and shares no code with it.
-import ./tenure
-
-// Few plots, years and days, so that ties are common. The years span 2100, which isn't a leap year.
-pub table Plot | spelling: Str | identity: Str {
-  first        | "A1"          | "A1"
-  first_again  | "a1"          | "A1"
-  second       | "B2"          | "B2"
-  third        | "A 1"         | "A 1"
-  third_again  | "A\u{a0}1"    | "A 1"
-}
-
-pub table MonthDay | text: Str {
-  new_year         | "01-01"
-  february_28      | "02-28"
-  february_29      | "02-29"
-  march_1          | "03-01"
-  year_end         | "12-31"
-}
-
-pub table Fee | cell: Str {
-  blank       | ""
-  paid        | "yes"
-  unpaid      | "no"
-}
-
-pub type Year = Int where 2092 <= it <= 2108
-pub type Length = Int where 0 <= it <= 12
-
-pub data Row {
-  plot: Plot,
-  year: Year,
-  day: MonthDay,
-  kind: tenure.Kind,
-  years: Length,
-  fee: Fee = :blank,
-}
-
-pub fn real_day(year: Int, month_day: Str) -> Text {
-  is_leap = if year % 100 == 0 { year % 400 == 0 } else { year % 4 == 0 }
-  if month_day == "02-29" and not is_leap { "{year}-02-28" } else { "{year}-{month_day}" }
-}
-
-pub fn Row.date(self) -> Text { real_day(@year, @day.text) }
-
-fn Row.cells(self) -> Text { "{@plot.spelling},{@date()},{@kind.name},{@years}" }
+// Slow models of the report and of a statement, which work on dates as text and share no code with
+// the program.
+import ./helpers { date }
+import ./samples { Row, real_day }
 
 // An unpaid lease or renewal is as if its years were 0. A rest period doesn't depend on its fee.
 fn Row.counted(self) -> Int {
@@ -52,7 +10,7 @@ fn Row.counted(self) -> Int {
 
 // Each lease and burial makes a promise: its own years, plus those of every renewal from its day
 // on. The plot expires when the last promise runs out. This needs no sorting and no running state.
-pub fn model_expiry(rows: [Row]) -> Text {
+fn model_expiry(rows: [Row]) -> Text {
   var latest = ""
   for row in rows {
     if row.kind is :renewal { continue }
@@ -66,7 +24,7 @@ pub fn model_expiry(rows: [Row]) -> Text {
 }
 
 // The positions of one plot's rows, in the order that they take effect.
-pub fn model_order(rows: [Row], identity: Str) -> List<Int> {
+fn model_order(rows: [Row], identity: Str) -> List<Int> {
   var turns = List<(Text, Int, Int)>()
   for index, row in rows {
     rank = match row.kind {
@@ -114,18 +72,67 @@ pub fn model_report(rows: [Row], day: Str) -> List<Text>? {
   lines
 }
 
-// The paid column is left out if there's nothing to put in it.
-pub fn as_file(rows: [Row]) -> Text {
-  if rows.all(row => row.fee is :blank) {
-    return "plot,date,event,years\n" + rows.map(row => "{row.cells()}\n").join("")
-  }
-
-  "plot,date,event,years,paid\n" + rows.map(row => "{row.cells()},{row.fee.cell}\n").join("")
+// The expiry date after that many more years, bought one at a time on the last day of any row. A
+// statement's model finds each number of years by trying these.
+fn renewed(rows: [Row], years: Int) -> Text {
+  one_year = Row { plot: :first, year: 2108, day: :year_end, kind: :renewal, years: 1 }
+  model_expiry(rows + List.filled(years, one_year))
 }
 
-// Returns the lines with a bar between the columns.
-pub fn with_bars(printed: Str) -> List<Text> {
-  printed.lines().map(line => {
-    line.split_text("  ").map(cell => cell.trim()).filter(cell => cell != "").join("|")
-  })
+fn model_note(above: [Row], row: Row) -> Text {
+  if row.fee is :unpaid { return "unpaid" }
+  if above.is_empty() { return "-" }
+  (before, after) = (model_expiry(above), model_expiry(above + [row]))
+  if after == before { return "no change" }
+  if row.kind is :burial {
+    var years = 0
+    while renewed(above, years + 1) <= after { years += 1 }
+    days = date(renewed(above, years)).through(date(after)).size - 1
+    return "adds {years}y {days}d"
+  }
+
+  if row.kind is :renewal and row.date() > after { return "late, still lapsed" }
+  if row.kind is :renewal and row.date() > before { "late" } else { "-" }
+}
+
+// The file has the plot `first`, and the plans are for it. Returns none if they're refused.
+pub fn model_statement(file: [Row], plans: [Row], until: Str, day: Str) -> List<Text>? {
+  rows = file + plans
+  report_lines = try model_report(rows, day)
+  plot_line = report_lines.first_where(line => line.lower_ascii().starts_with("a1|"))
+    else panic("the file has this plot")
+  [plot, expires, reported_set_by, lapsed] =
+    plot_line.split('|').list() else panic("a report has four columns")
+
+  var lines: List<Text> = ["Plot {plot}", "Date|Event|Years|From|Expires|Note"]
+  var above = List<Row>(), set_by: Text = reported_set_by
+  for index in model_order(rows, "A1") {
+    row = rows[index]
+    origin = if index < file.size { "line {index + 2}" } else { "planned" }
+    set_by = set_by.replace("(line {index + 2})", "({origin})")
+    so_far = model_expiry(above + [row])
+    lines.push(
+      "{row.date()}|{row.kind.name}|{row.years}|{origin}|{so_far}|{model_note(above, row)}"
+    )
+    above.push(row)
+  }
+
+  rests = above.filter(row => row.kind is :burial).map(burial => model_expiry([burial]))
+  var years = 0
+  while renewed(above, years) < until { years += 1 }
+
+  lines += [
+    "Expires: {expires}",
+    "Set by: {set_by}",
+    "Rest ends: {rests.max() else "none"}",
+    "Lapsed by {day}: {lapsed}",
+    "Years to renew to reach {until}: {years}",
+  ]
+
+  still_to_come = above.filter(row => row.kind is :lease | :burial and row.date() > day)
+  if years > 0 and still_to_come.map(row => row.date()).max() is some(latest) {
+    lines.push("Renew on or after: {latest}")
+  }
+
+  lines
 }
