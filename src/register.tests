@@ -1,6 +1,18 @@
 import ./helpers { chars_with, date }
 
-const header = "plot,date,event,years\n"
+// The columns that are read. All but the last are required.
+const headings: List<Text> = ["plot", "date", "event", "years", "paid"]
+
+const left_open = "a quote isn't closed on this line"
+
+// A line with the required headings, and then `more`.
+fn header(more: [Text] = []) -> Text { (headings[..4] + more).join(",") + "\n" }
+
+// What the row `A,2000-01-01,lease,5` becomes, just below the header.
+fn short_lease(is_paid: Bool) -> Entry {
+  event = Event { date: date("2000-01-01"), kind: :lease, years: 5, is_paid, source: :line(2) }
+  Entry { plot: "A", event }
+}
 
 fn mistakes(text: Str) -> List<Text> {
   _ = read(text) catch e {
@@ -12,8 +24,8 @@ fn mistakes(text: Str) -> List<Text> {
 
 test "a row becomes an event" {
   event = Event { date: date("2000-02-29"), kind: :lease, years: 25, source: :line(2) }
-  expect read(header + "A1,2000-02-29,lease,25") == [Entry { plot: "A1", event }]
-  expect read(header).is_empty()
+  expect read(header() + "A1,2000-02-29,lease,25") == [Entry { plot: "A1", event }]
+  expect read(header()).is_empty()
 }
 
 test "a spreadsheet's export is read as it is" {
@@ -26,7 +38,7 @@ test "a spreadsheet's export is read as it is" {
 test "a blank row is skipped wherever it is, however many cells it has" {
   blank = each("", "   ", "\t", "\u{a0}", ",", " , , , ", ",,,,,,,", "\" \"")
   event = Event { date: date("2000-02-29"), kind: :lease, years: 25, source: :line(4) }
-  expect read("{blank}\n{header}{blank}\r\nA1,2000-02-29,lease,25\n{blank}")
+  expect read("{blank}\n{header()}{blank}\r\nA1,2000-02-29,lease,25\n{blank}")
     == [Entry { plot: "A1", event }]
 }
 
@@ -39,11 +51,12 @@ test "a row with too few or too many cells is refused, unless they're all blank"
     "A,2000-01-01,burial,5,",
     ",,,,x",
   )
-  expect mistakes(header + row) == ["line 2: a row has a different number of cells than the header"]
+  expect mistakes(header() + row)
+    == ["line 2: a row has a different number of cells than the header"]
 }
 
 test "every bad row is reported" {
-  expect mistakes(header + " ,2000-01-01,lease,5\nA,2000-01-01,lease,5\nA,2000-01-01,buried,5\nA")
+  expect mistakes(header() + " ,2000-01-01,lease,5\nA,2000-01-01,lease,5\nA,2000-01-01,buried,5\nA")
     == [
       "line 2: the plot has no name",
       "line 4: event must be lease, renewal or burial, not \"buried\"",
@@ -52,19 +65,19 @@ test "every bad row is reported" {
 }
 
 test "an invisible name is no name" {
-  expect mistakes(header + "\u{200b} \u{feff},2000-01-01,lease,5")
+  expect mistakes(header() + "\u{200b} \u{feff},2000-01-01,lease,5")
     == ["line 2: the plot has no name"]
 }
 
 test "a date has to exist, and be written one way" {
   day = each("", "2001-02-29", "1900-02-29", "2000-13-01", "01/02/2000", "2000-1-2", "99-01-02")
-  expect mistakes(header + "A,{day},lease,5")
+  expect mistakes(header() + "A,{day},lease,5")
     == ["line 2: date must be a real day, written as YYYY-MM-DD, not \"{day}\""]
 }
 
 test "a length is never guessed" {
   years = each("", "-1", "2.5", "ten", "10000", "99999999999999999999999")
-  expect mistakes(header + "A,2000-01-01,burial,{years}")
+  expect mistakes(header() + "A,2000-01-01,burial,{years}")
     == ["line 2: years must be a whole number from 0 to 9999, not \"{years}\""]
 }
 
@@ -76,7 +89,7 @@ test "the headings are required" {
   expect mistakes("plot,date,years\n") == ["line 1: there's no \"event\" {advice}"]
   expect mistakes("A,2000-01-01,lease,5\n") == ["line 1: there's no \"plot\" {advice}"]
   expect mistakes("plot,date,event\n") == ["line 1: there's no \"years\" {advice}"]
-  expect mistakes("plot,date,event,years,Years\n") == ["line 1: two columns have the same name"]
+  expect mistakes(header(["Years"])) == ["line 1: two columns have the same name"]
 }
 
 test "a paid cell is yes, no or blank, whatever its capitals and spaces" {
@@ -88,39 +101,27 @@ test "a paid cell is yes, no or blank, whatever its capitals and spaces" {
     ("no", false),
     (`" No "`, false),
   )
-  event = Event { date: date("2000-01-01"), kind: :lease, years: 5, is_paid, source: :line(2) }
   expect read("plot,date, {each("paid", "PAID")} ,event,years\nA,2000-01-01,{cell},lease,5")
-    == [Entry { plot: "A", event }]
+    == [short_lease(is_paid)]
 }
 
 test "whether a fee was paid is never guessed" {
   cell = each("y", "n", "true", "0", "120.00", "not yet", "yes no", "-", "n\u{43e}")
-  expect mistakes("plot,date,event,years,paid\nA,2000-01-01,lease,5,{cell}")
+  expect mistakes(header(["paid"]) + "A,2000-01-01,lease,5,{cell}")
     == ["line 2: paid must be yes, no or blank, not \"{cell}\""]
 }
 
 test "columns that aren't read may share a heading" {
-  event = Event { date: date("2000-01-01"), kind: :lease, years: 5, source: :line(2) }
-  expect read("plot,date,event,years,Name,name\nA,2000-01-01,lease,5,Ann Ng,Maria Rossi")
-    == [Entry { plot: "A", event }]
+  expect read(header(["Name", "name"]) + "A,2000-01-01,lease,5,Ann Ng,Maria Rossi")
+    == [short_lease(is_paid: true)]
 }
-
-const headings = ["plot", "date", "event", "years", "paid"]
 
 // The column is read under that spelling of its heading, and can't be repeated under it.
 fn expect_heading(column: Int, spelling: Str) {
-  var cells = headings.map(heading => "{heading}")
+  var cells = copy headings
   cells[column] = "{spelling}"
-  event = Event {
-    date: date("2000-01-01"),
-    kind: :lease,
-    years: 5,
-    is_paid: false,
-    source: :line(2),
-  }
-
-  expect read("{cells.join(",")}\nA,2000-01-01,lease,5,no") == [Entry { plot: "A", event }]
-  expect mistakes("{headings.join(",")},{spelling}\n") == ["line 1: two columns have the same name"]
+  expect read("{cells.join(",")}\nA,2000-01-01,lease,5,no") == [short_lease(is_paid: false)]
+  expect mistakes(header(["paid", spelling])) == ["line 1: two columns have the same name"]
 }
 
 test "no invisible character hides a heading" {
@@ -150,7 +151,7 @@ test "a heading matches under any spelling that a plot's name would" (
   is_wide: Bool,
 ) {
   column = Int(which) % headings.size
-  heading = if is_capital { headings[column].upper_ascii() } else { "{headings[column]}" }
+  heading = if is_capital { headings[column].upper_ascii() } else { headings[column] }
   var pieces: List<Text> = [" "]
   for c in heading.chars {
     shown = Char.of(u32(Int(c) + if is_wide { 0xfee0 } else { 0 })) else panic("it's a letter")
@@ -164,23 +165,14 @@ test "a heading matches under any spelling that a plot's name would" (
 
 test "a heading that visibly differs is another column's" {
   heading = each("Paid?", "Fee paid", "unpaid", "pa id")
-  event = Event {
-    date: date("2000-01-01"),
-    kind: :lease,
-    years: 5,
-    is_paid: true,
-    source: :line(2),
-  }
-
-  expect read("plot,date,event,years,{heading}\nA,2000-01-01,lease,5,no")
-    == [Entry { plot: "A", event }]
+  expect read(header([heading]) + "A,2000-01-01,lease,5,no") == [short_lease(is_paid: true)]
 }
 
 test "stray quotes can't hide a burial" {
-  expect mistakes("plot,date,event,years,name\nA,2000-01-01,lease,5,\"\nA,2001-01-01,burial,30,\"")
-    == ["line 2: a quote isn't closed on this line"]
-  expect mistakes("plot,date,event,years,\"\nA,2001-01-01,burial,30,\"\nA,2000-01-01,lease,5,")
-    == ["line 1: a quote isn't closed on this line"]
+  expect mistakes(header(["name"]) + "A,2000-01-01,lease,5,\"\nA,2001-01-01,burial,30,\"")
+    == ["line 2: {left_open}"]
+  expect mistakes(header(["\""]) + "A,2001-01-01,burial,30,\"\nA,2000-01-01,lease,5,")
+    == ["line 1: {left_open}"]
 }
 
 // The proof says what an accepted file means. This also checks which files are accepted, and lines.
@@ -227,7 +219,7 @@ test "each line is a blank, one event or one mistake" (
   has_paid: Bool,
 ) {
   fee_heading = if has_paid { "paid" } else { "fee" }  // Under any other heading, it isn't read.
-  var file: List<Text> = [rotated(["plot", "date", "event", "years", fee_heading, "note"], shift)]
+  var file: List<Text> = [rotated(headings[..4] + [fee_heading, "note"], shift)]
   var entries = List<Entry>(), bad_lines = List<Source>()
   for line in lines {
     match line {
@@ -279,16 +271,13 @@ fn OpenQuote.line(self) -> Text {
   (cells[..Int(@column) % cells.size] + ["\"{@inside.text}"]).join(",")
 }
 
-const every_heading = "plot,date,event,years,paid,note"
-const left_open = "a quote isn't closed on this line"
-
 test "an open quote among good rows is the only mistake" (
   above: List<(Row, Blank?)>,
   open: OpenQuote,
   below: List<Row>,
   is_crlf: Bool,
 ) {
-  var file: List<Text> = [every_heading]
+  var file: List<Text> = [header(["paid", "note"]).trim_end()]
   for (row, gap) in above {
     file.push(row.cells().join(","))
     if gap is some(blank) { file.push(blank.text) }
@@ -316,27 +305,27 @@ test "an open quote is reported on its line, whatever comes below" (
 ) {
   rest = "{open.line()}\n{below.map(scrap => scrap.text).join("")}"
   expect mistakes("\n{rest}") == ["line 2: {left_open}"]  // It's in place of the headings.
-  expect mistakes("{every_heading}\n,,,,,no name\n{rest}")
+  expect mistakes(header(["paid", "note"]) + ",,,,,no name\n{rest}")
     .starts_with(["line 2: the plot has no name", "line 3: {left_open}"])
 }
 
 test "an open quote is reported even if another closes it in a short row, or a blank one" {
   rows = each("A,\"\nB,\"", "\"\n\"", ",,,\" \n\"")
-  expect mistakes(header + rows) == ["line 2: {left_open}"]
+  expect mistakes(header() + rows) == ["line 2: {left_open}"]
 }
 
 test "the reading goes on below an open quote only if its row has all its cells" {
   below = "\n,2000-01-01,lease,5"
-  expect mistakes(header + "A,2000-01-01,lease,\"\n\"" + below)
+  expect mistakes(header() + "A,2000-01-01,lease,\"\n\"" + below)
     == ["line 2: {left_open}", "line 4: the plot has no name"]
 
   row = each("A,\"\n\"", "A,2000-01-01,lease,\"\n\"x", "A,2000-01-01,lease,5,\"\n\"")
-  expect mistakes(header + row + below) == ["line 2: {left_open}"]
+  expect mistakes(header() + row + below) == ["line 2: {left_open}"]
 }
 
 test "a row with only one cell filled isn't blank" {
   row = each("A,,,,", ",2000-01-01,,,", ",,burial,,", ",,,20,", ",,,,Maria Rossi")
-  expect mistakes("plot,date,event,years,note\n{row}").size == 1
+  expect mistakes(header(["note"]) + row).size == 1
 }
 
 test "a row that isn't valid CSV stops the reading" {
@@ -346,7 +335,7 @@ test "a row that isn't valid CSV stops the reading" {
     `"A"1,2001-01-01,burial,30`,
     "A\rB",
   )
-  expect read(header + "A,2000-01-01,lease,5\n{row}\nB,2000-01-01,lease,5") fails InvalidFile {
+  expect read(header() + "A,2000-01-01,lease,5\n{row}\nB,2000-01-01,lease,5") fails InvalidFile {
     mistakes: [Mistake { source: :line(3), .. }],
   }
 }
@@ -386,7 +375,7 @@ test "a damaged plan is refused just when such a row would be" (position: u8, by
   if byte is some(new_byte) { input[index] = new_byte } else { input.truncate(index) }
 
   text = input.utf8_lossy()
-  as_row = read(header + "A,{text}") catch _ { [] }
+  as_row = read(header() + "A,{text}") catch _ { [] }
   as_plan = { List.filled(1, read_plan(text)) } catch _ { List<Plan>() }
   expect as_plan.map(plan => (plan.date, plan.kind, plan.years))
     == as_row.map(row => (row.event.date, row.event.kind, row.event.years))
