@@ -121,10 +121,24 @@ pub fn last_to_come(history: [Event], day: Date) -> Date? {
 }
 
 fn in_order(history: History) -> History {
-  history.sorted_by(event => match event.source {
-    :line(number) => (event.date, Int(event.kind), false, number)
-    :plan(at) => (event.date, Int(event.kind), true, Int(at))
-  })
+  claim is_permutation(result, history) and is_in_order(result)
+
+  var events = copy history[..]
+  events.sort_with((a, b) => a.takes_effect_before(b))
+  events
+}
+
+// This is quicker to sort by than a key, since it looks at the sources only on a tie.
+fn Event.takes_effect_before(self, other: Event) -> Bool {
+  if @date != other.date { return @date < other.date }
+  if @kind != other.kind { return Int(@kind) < Int(other.kind) }
+
+  match (@source, other.source) {
+    (:line(a), :line(b)) => a < b
+    (:plan(a), :plan(b)) => a < b
+    (:line(_), :plan(_)) => true
+    (:plan(_), :line(_)) => false
+  }
 }
 
 fn replay(events: History) -> Expiry {
