@@ -116,8 +116,8 @@ fn next_filled(edit rows: csv.Reader) -> Bool {
 // Moves to the next row, which has to end on the line where it starts, or returns false if there's
 // none. Only an open quote carries a row further, and the lines that it swallows could hold a
 // burial. So that quote is the mistake, whether CSV then finds an error below or, as with two
-// ditto marks, takes those lines for one cell.
-fn next_row(edit rows: csv.Reader) -> Bool {
+// ditto marks, takes those lines for one cell. It's inline for speed.
+inline fn next_row(edit rows: csv.Reader) -> Bool {
   proved require is_plain_csv(rows)
   claim if succeeds {
     csv.table_of((old rows).remaining(), ',')
@@ -141,7 +141,9 @@ fn next_row(edit rows: csv.Reader) -> Bool {
   is_row
 }
 
-fn has_line_break(text: Str) -> Bool { text.has('\n') or text.has('\r') }
+const line_breaks = ascii_set("\r\n")
+
+fn has_line_break(text: Str) -> Bool { text.find_in(line_breaks) is not none }
 
 fn is_blank(cells: [Text]) -> Bool {
   proved require is_one_line(as_bytes(cells))
