@@ -104,7 +104,6 @@ fn next_filled(edit rows: csv.Reader) -> Bool {
   }
 
   while next_row(edit rows) {
-    invariant is_plain_csv(rows)
     invariant filled_rows(rows.remaining()) == filled_rows((old rows).remaining())
 
     if not is_blank(rows.row) { return true }

@@ -91,10 +91,10 @@ pub fn of(entries: [Entry], name: Str, plans: [Plan], until: Date?, day: Date) -
 
   quote = until.map(date => quote_for(history, standing.expiry, date, day))
 
-  // The parts were worked out separately, and these steps show that they agree.
-  proof report.same_plot_same_rows(standing.plot, name, with_plans)
+  // The last step and the standing were worked out separately, so they have to be shown to agree.
   proof tenure.only_one_expiry(history, standing.expiry, steps[steps.size - 1].expiry)
   proof rest_ends_by_expiry(history, standing.expiry, rest_ends)
+  proof report.same_plot_same_rows(standing.plot, name, with_plans)
 
   Statement { standing, steps, rest_ends, quote }
 }

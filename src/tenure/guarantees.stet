@@ -113,7 +113,7 @@ pub proof fn order_is_ignored(a: History, b: History) {
   claim expiry(a).date() == expiry(b).date()
 
   expiry_ignores_order(a, b, expiry(a))
-  only_one_expiry(b, expiry(a), expiry(b))
+  only_one_expiry(b, expiry(a), expiry(b))  // Both are now known to be right for `b`.
 }
 
 // The years that are quoted are enough, and fewer aren't. If none are, no renewal would do.
